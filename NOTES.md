@@ -1,0 +1,22 @@
+# Notes
+
+## Open questions about the spec
+SPEC.md leaves these open. Each has the answer that the program takes today.
+
+- **When is a level solved?** When every barrel rests on a mark. Either kind of barrel may take any
+  mark, and a level has as many marks as barrels.
+- **Does a barrel on its side have an axis?** No. It rolls whichever way it's pushed, and no barrel
+  ever tips over or stands up.
+- **What stops a rolling barrel?** A wall or another barrel, which stays where it is. A mark doesn't.
+  A roll counts as one push, and the keeper only steps onto the square that the barrel left.
+
+## Rules that must always hold
+1. Every solution that's printed can be played move by move, walking included, and ends with every
+   barrel on a mark.
+2. No solution has fewer pushes than the one that's printed.
+3. A level or a position is never called hopeless if it can still be solved.
+4. A deadlock pattern is used only after it has been proved hopeless, wherever the other barrels
+   are, even where one of them could stop a rolling barrel.
+5. States that differ only in where the keeper stands within the same reachable floor count as one,
+   and no other states do.
+6. Millions of states fit in modest memory.
