@@ -1,0 +1,108 @@
+// A level on bitboards, and the pushes that can be made in it.
+import ./rules { Cellar, Kind, Point, Position }
+import ./squares { Squares, Step }
+
+// Numbers the squares of the smallest rectangle around the floor, plus a spare column at its right.
+pub data Layout { corner: Point, stride: Step, size: Size }
+
+pub fn Layout.new(cellar: Cellar) -> Layout {
+  rows = cellar.floor.map(point => point.row).sorted()
+  columns = cellar.floor.map(point => point.column).sorted()
+  stride = columns[columns.size - 1] - columns[0] + 2
+  height = rows[rows.size - 1] - rows[0] + 1
+  Layout { corner: Point { row: rows[0], column: columns[0] }, stride, size: height * stride - 1 }
+}
+
+pub fn Layout.square(self, point: Point) -> Int {
+  (point.row - @corner.row) * @stride + point.column - @corner.column
+}
+
+pub fn Layout.point(self, square: Int) -> Point {
+  Point { row: @corner.row + square / @stride, column: @corner.column + square % @stride }
+}
+
+pub data Barrels<n> { upright: Squares<n>, lying: Squares<n> }
+
+pub inline fn Barrels.all<n>(self) -> Squares<n> { @upright.union(@lying) }
+
+pub inline fn Barrels.within<n>(self, area: Squares<n>) -> Barrels<n> {
+  Barrels { upright: @upright.intersection(area), lying: @lying.intersection(area) }
+}
+
+// Visits the upright barrels, and then the lying ones.
+pub inline fn Barrels.each<n>(self, visit: fn(Int, Kind)) {
+  @upright.each(square => visit(square, :upright))
+  @lying.each(square => visit(square, :lying))
+}
+
+// The barrel moves by `step` squares at a time, and the keeper ends up on `from`.
+pub data Push { kind: Kind, from: Int, to: Int, step: Int }
+
+pub inline fn Barrels.after<n>(self, push: Push) -> Barrels<n> {
+  moved = if push.kind is :upright { @upright } else { @lying }
+  now = moved.without(Squares.only<n>(push.from)).union(Squares.only<n>(push.to))
+  if push.kind is :upright {
+    Barrels { ..self, upright: now }
+  } else {
+    Barrels { ..self, lying: now }
+  }
+}
+
+pub data State<n> { barrels: Barrels<n>, keeper: Int }
+
+pub data Board<n> { layout: Layout, floor: Squares<n>, marks: Squares<n> }
+
+pub fn Board.new<n>(cellar: Cellar) -> Board<n> {
+  layout = Layout.new(cellar)
+  var floor = Squares<n>(), marks = Squares<n>()
+  for point in cellar.floor { floor.add(layout.square(point)) }
+  for point in cellar.marks { marks.add(layout.square(point)) }
+  Board { layout, floor, marks }
+}
+
+pub fn Board.state<n>(self, position: Position) -> State<n> {
+  var upright = Squares<n>(), lying = Squares<n>()
+  for point, kind in position.barrels {
+    match kind {
+      :upright => upright.add(@layout.square(point))
+      :lying => lying.add(@layout.square(point))
+    }
+  }
+
+  State { barrels: Barrels { upright, lying }, keeper: @layout.square(position.keeper) }
+}
+
+pub fn Board.position<n>(self, state: State<n>) -> Position {
+  var barrels = Map<Point, Kind>()
+  state.barrels.each((square, kind) => { barrels[@layout.point(square)] = kind })
+  Position { keeper: @layout.point(state.keeper), barrels }
+}
+
+// Returns the floor that the keeper can walk to without pushing.
+pub fn Board.reach<n>(self, state: State<n>) -> Squares<n> {
+  Squares.only<n>(state.keeper).flood(@floor.without(state.barrels.all()), @layout.stride)
+}
+
+// Moves the keeper to the lowest square in reach, so that states a walk apart become equal.
+pub inline fn Board.normalize<n>(self, state: State<n>) -> State<n> {
+  State { ..state, keeper: @reach(state).lowest() }
+}
+
+// Visits every push that a keeper with this reach can make.
+pub inline fn Board.each_push<n>(self, barrels: Barrels<n>, reach: Squares<n>, visit: fn(Push)) {
+  free = @floor.without(barrels.all())
+  for step in [-1, -@layout.stride, 1, @layout.stride] {
+    between = if step > 0 {
+      reach.forward(step).intersection(free.backward(step))
+    } else {
+      reach.backward(-step).intersection(free.forward(-step))
+    }
+
+    between.intersection(barrels.all()).each(from => {
+      kind: Kind = if barrels.lying.has(from) { :lying } else { :upright }
+      var to = from + step
+      while kind is :lying and free.has(to + step) { to += step }
+      visit(Push { kind, from, to, step })
+    })
+  }
+}

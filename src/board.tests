@@ -1,0 +1,30 @@
+import ./helpers { level_of }
+import ./levels
+import ./model
+
+test "the pushes are those that the model finds" (seed: u64) {
+  drawing = model.solvable_level(seed, 13, 11, 25)
+  level = level_of(drawing)
+  board = Board<3>(level.cellar)
+  state = board.state(level.start)
+  var results = List<Text>()
+  board.each_push(state.barrels, board.reach(state), push => {
+    next = State { barrels: state.barrels.after(push), keeper: push.from }
+    results.push(levels.draw(level.cellar, board.position(next)).join("\n"))
+  })
+
+  expect results.sorted() == model.after_each_push(drawing).sorted()
+}
+
+test "two states become equal exactly when a walk joins them" (seed: u64) {
+  drawing = model.solvable_level(seed, 9, 8, 22)
+  level = level_of(drawing)
+  board = Board<2>(level.cellar)
+  state = board.state(level.start)
+  walks = Set.of(model.after_each_walk(drawing))
+  board.floor.without(state.barrels.all()).each(keeper => {
+    other = State { ..state, keeper }
+    is_a_walk_away = walks.has(levels.draw(level.cellar, board.position(other)).join("\n"))
+    expect (board.normalize(other) == board.normalize(state)) == is_a_walk_away
+  })
+}
