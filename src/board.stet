@@ -21,7 +21,20 @@ pub fn Layout.point(self, square: Int) -> Point {
   Point { row: @corner.row + square / @stride, column: @corner.column + square % @stride }
 }
 
+// What to add to a square's number to go left, up, right and down.
+pub inline fn Layout.steps(self) -> [Int; 4] { [-1, -@stride, 1, @stride] }
+
 pub data Barrels<n> { upright: Squares<n>, lying: Squares<n> }
+
+pub fn Barrels.new<n>() -> Barrels<n> { Barrels { upright: Squares<n>(), lying: Squares<n>() } }
+
+pub inline fn Barrels.has<n>(self, square: Int, kind: Kind) -> Bool {
+  if kind is :upright { @upright.has(square) } else { @lying.has(square) }
+}
+
+pub inline fn Barrels.add<n>(edit self, square: Int, kind: Kind) {
+  if kind is :upright { @upright.add(square) } else { @lying.add(square) }
+}
 
 pub inline fn Barrels.all<n>(self) -> Squares<n> { @upright.union(@lying) }
 
@@ -61,15 +74,9 @@ pub fn Board.new<n>(cellar: Cellar) -> Board<n> {
 }
 
 pub fn Board.state<n>(self, position: Position) -> State<n> {
-  var upright = Squares<n>(), lying = Squares<n>()
-  for point, kind in position.barrels {
-    match kind {
-      :upright => upright.add(@layout.square(point))
-      :lying => lying.add(@layout.square(point))
-    }
-  }
-
-  State { barrels: Barrels { upright, lying }, keeper: @layout.square(position.keeper) }
+  var barrels = Barrels<n>()
+  for point, kind in position.barrels { barrels.add(@layout.square(point), kind) }
+  State { barrels, keeper: @layout.square(position.keeper) }
 }
 
 pub fn Board.position<n>(self, state: State<n>) -> Position {
@@ -91,7 +98,7 @@ pub inline fn Board.normalize<n>(self, state: State<n>) -> State<n> {
 // Visits every push that a keeper with this reach can make.
 pub inline fn Board.each_push<n>(self, barrels: Barrels<n>, reach: Squares<n>, visit: fn(Push)) {
   free = @floor.without(barrels.all())
-  for step in [-1, -@layout.stride, 1, @layout.stride] {
+  for step in @layout.steps() {
     between = if step > 0 {
       reach.forward(step).intersection(free.backward(step))
     } else {

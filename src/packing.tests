@@ -7,7 +7,7 @@ fn layout_of(size: Size) -> Layout {
 }
 
 test "unpacking undoes packing" (size: BoardSize, keeper: u16, places: List<(u16, Bool)>) {
-  var barrels = Barrels { upright: Squares<64>(), lying: Squares<64>() }
+  var barrels = Barrels<64>()
   for (place, is_lying) in places {
     square = size - 1 - Int(place) % size
     if barrels.all().has(square) { continue }
@@ -23,7 +23,7 @@ test "unpacking undoes packing" (size: BoardSize, keeper: u16, places: List<(u16
 
 test "on 128 squares, 8 barrels take one word and 17 take two" {
   (count, words) = each((8, 1), (9, 2), (17, 2), (18, 3))
-  var barrels = Barrels { upright: Squares<2>(), lying: Squares<2>() }
+  var barrels = Barrels<2>()
   for square in 0..count { barrels.lying.add(square) }
   expect Packing.new(layout_of(128), barrels).key_words == words
 }

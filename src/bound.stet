@@ -1,0 +1,92 @@
+// A lower bound on the pushes that a state still needs.
+//
+// It pairs barrels with marks as cheaply as it can, as if no barrel were in another's way. It lets
+// a lying barrel stop anywhere along its roll, because another barrel might be there to stop it.
+// One push lowers the bound by at most one, which the search relies on.
+import ./assignment { Assignment }
+import ./board { Barrels, Board, Push }
+import ./rules { Kind }
+
+// The cost of a mark that a barrel can't get to. It's more than any sum of real distances, since a
+// board has fewer than 2^12 squares.
+const unreachable: u32 = 1 << 24
+
+pub type Bound<n> {
+  // For each kind, the squares from which a barrel might get to a mark. The other floor is dead.
+  pub readonly live: Barrels<n>,
+  mark_count: Size,
+
+  // The pushes to each mark, in a row for each square and kind.
+  distances: List<u32>,
+  assignment: Assignment,
+}
+
+pub fn Bound.new<n>(board: Board<n>) -> Bound<n> {
+  mark_count = board.marks.count()
+  var bound = Bound {
+    live: Barrels<n>(),
+    mark_count,
+    distances: List.filled(2 * board.layout.size * mark_count, unreachable),
+    assignment: Assignment(mark_count),
+  }
+
+  var column = 0
+  board.marks.each(mark => {
+    for kind in Kind.all {
+      for square, pushes in pushes_to(board, mark, kind) {
+        if pushes == unreachable { continue }
+        bound.distances[bound.row(square, kind) + column] = pushes
+        bound.live.add(square, kind)
+      }
+    }
+
+    column += 1
+  })
+
+  bound
+}
+
+// Returns the bound, or none if the barrels can't each get to a different mark.
+pub fn Bound.measure<n>(edit self, barrels: Barrels<n>) -> Int? {
+  @assignment.clear()
+  barrels.each((square, kind) => @assignment.add_row(@distances, @row(square, kind)))
+  if_reachable(@assignment.total)
+}
+
+// Returns the bound after a push from the barrels that were last measured, and is much quicker.
+pub fn Bound.measure_after<n>(edit self, push: Push) -> Int? {
+  (old_row, new_row) = (@row(push.from, push.kind), @row(push.to, push.kind))
+  if_reachable(@assignment.total_if_replaced(@distances, old_row, new_row))
+}
+
+fn if_reachable(total: Int) -> Int? {
+  if total < unreachable { total } else { none }
+}
+
+inline fn Bound.row<n>(self, square: Int, kind: Kind) -> Int {
+  (2 * square + Int(kind is :lying)) * @mark_count
+}
+
+// Returns the fewest pushes from each square to the mark, by pulling a barrel away from it.
+fn pushes_to<n>(board: Board<n>, mark: Int, kind: Kind) -> List<u32> {
+  var pushes = List.filled(board.layout.size, unreachable), pending = Deque<Int>()
+  pushes[mark] = 0
+  pending.push_back(mark)
+  while pending.pop_front() is some(to) {
+    for step in board.layout.steps() {
+      // A square that's as near as this one covers the rest of the line itself.
+      var from = to - step
+      while board.floor.has(from) and board.floor.has(from - step) and pushes[from] > pushes[to] {
+        if pushes[from] == unreachable {
+          pushes[from] = pushes[to] + 1
+          pending.push_back(from)
+        }
+
+        if kind is :upright { break }
+        from -= step
+      }
+    }
+  }
+
+  pushes
+}

@@ -1,0 +1,35 @@
+import ./helpers { level_of }
+import ./model
+
+fn bound_of(drawing: Str) -> Int? {
+  level = level_of(drawing)
+  board = Board<1>(level.cellar)
+  var bound = Bound.new(board)
+  bound.measure(board.state(level.start).barrels)
+}
+
+test "an upright barrel needs a push for each square, and a lying one for each roll" {
+  expect bound_of("########\n#@$  . #\n########") == 3
+  expect bound_of("########\n#@o  . #\n########") == 1
+  expect bound_of("########\n#@ O * #\n########") == 0
+}
+
+test "there's no bound if the barrels can't each get to a different mark" {
+  expect bound_of("######\n#$@ .#\n######") is none
+  expect bound_of("########\n# $ $ .#\n#@  .  #\n########") is none
+}
+
+test "a push lowers the bound by at most one, and the quick measure agrees" (seed: u64) {
+  level = level_of(model.solvable_level(seed, 7, 7, 6))
+  board = Board<1>(level.cellar)
+  state = board.state(level.start)
+  var bound = Bound.new(board), afresh = Bound.new(board)
+  before = bound.measure(state.barrels) else panic("a solvable level has no bound")
+  board.each_push(state.barrels, board.reach(state), push => {
+    after = bound.measure_after(push)
+    expect after == afresh.measure(state.barrels.after(push))
+    if after is some(pushes) {
+      expect pushes >= before - 1 and bound.live.has(push.to, push.kind)
+    }
+  })
+}
