@@ -118,3 +118,46 @@ pub fn solvable_level(seed: u64, width: Size, height: Size, barrel_count: Size) 
 
   cells.utf8_lossy()
 }
+
+// Moves one bare mark to a random cell of floor, which often leaves the level with no solution.
+pub fn with_a_mark_moved(drawing: Str, seed: u64) -> Text {
+  var rng = random.new(seed), cells = copy drawing.bytes
+  empty = List.filled_by(cells.size, at => at).filter(at => cells[at] == ' ')
+  if cells.find('.') is some(mark) and rng.choice(empty) is some(to) { cells.swap(mark, to) }
+  cells.utf8_lossy()
+}
+
+// Returns every drawing that pushes lead to, with the fewest that solve it, or none if it's
+// hopeless.
+pub fn solve_everything(start: Str) -> Map<Text, Int?> {
+  var sources = Map<Text, List<Text>>(), pending: List<Text> = [start]
+  sources[start] = []
+  while pending.pop() is some(drawing) {
+    for next in after_each_push(drawing) {
+      if not sources.has(next) { pending.push(next) }
+      sources.get_or_insert(next, []).push(drawing)
+    }
+  }
+
+  var fewest = Map<Text, Int?>(), pushes = 0
+  var layer = sources.keys().filter(drawing => not drawing.has('$') and not drawing.has('o'))
+  while not layer.is_empty() {
+    for drawing in replace(edit layer, []) {
+      if fewest.has(drawing) { continue }
+      fewest[drawing] = pushes
+      layer.extend(sources.get(drawing) else panic("never reached"))
+    }
+
+    pushes += 1
+  }
+
+  for drawing, _ in sources {
+    if not fewest.has(drawing) { fewest[drawing] = none }
+  }
+
+  fewest
+}
+
+pub fn fewest_pushes(drawing: Str) -> Int? {
+  solve_everything(drawing).get(drawing) else panic("the start is missing")
+}

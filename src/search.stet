@@ -1,0 +1,109 @@
+// An A* search over pushes. Its bound falls by at most one with each push, so the first solved
+// state to come out of the frontier has been reached by the fewest.
+import ./board { Board, Push, State }
+import ./bound { Bound }
+import ./frontier { Entry, Frontier }
+import ./packing { Packing }
+import ./state_table { Route, StateId, StateTable }
+
+pub type StateLimit = Int where 1 <= it <= state_table.max_states
+
+pub type Ending = found(StateId) | exhausted | over_limit
+
+const start_id: StateId = 0
+
+pub type Search<n> {
+  pub readonly board: Board<n>,
+  pub readonly bound: Bound<n>,
+  packing: Packing,
+  states: StateTable,
+  frontier: Frontier,
+
+  // The pushes from the state that's being expanded, and the keys of the states that they lead to.
+  pushes: List<Push> = [],
+  keys: List<u64> = [],
+}
+
+pub fn Search.new<n>(board: Board<n>, start: State<n>) -> Search<n> {
+  packing = Packing.new(board.layout, start.barrels)
+  var states = StateTable(packing.key_words), key = List<u64>()
+  packing.pack(board.normalize(start), edit key)
+  _ = states.add(key, Route { parent: start_id, pushes: 0 })
+
+  var bound = Bound.new(board), frontier = Frontier()
+  if bound.measure(start.barrels) is some(remaining) {
+    frontier.add(Entry { id: start_id, pushes: 0, remaining })
+  }
+
+  Search { board, bound, packing, states, frontier }
+}
+
+pub fn Search.state_count<n>(self) -> Int { @states.size }
+
+pub fn Search.run<n>(edit self, limit: StateLimit) -> Ending {
+  while @frontier.pop() is some(entry) {
+    // A state gets another entry when a shorter route is found, and its old one is left behind.
+    if @states.route(entry.id).pushes < entry.pushes { continue }
+    if entry.remaining == 0 { return :found(entry.id) }
+    if not @expand(entry, limit) { return :over_limit }
+  }
+
+  :exhausted
+}
+
+// Returns the states from the start to this one, each a push after the last.
+pub fn Search.path_to<n>(self, id: StateId) -> List<State<n>> {
+  var at = id, path: List<State<n>> = [@state(id)]
+  while at != start_id {
+    at = @states.route(at).parent
+    path.push(@state(at))
+  }
+
+  path.reversed()
+}
+
+fn Search.state<n>(self, id: StateId) -> State<n> { @packing.unpack<n>(@states.key(id)) }
+
+// Adds the states that are one push further on. Returns false if there's no room for them.
+fn Search.expand<n>(edit self, entry: Entry, limit: StateLimit) -> Bool {
+  state = @state(entry.id)
+  @list_pushes(state)
+
+  route = Route { parent: entry.id, pushes: u32(entry.pushes + 1) }
+  var is_measured = false
+  for i in 0..@pushes.size {
+    key = @keys[i * @packing.key_words..(i + 1) * @packing.key_words]
+    known = @states.find(key)
+    if known is some(id) and @states.route(id).pushes <= route.pushes { continue }
+
+    if not is_measured {
+      _ = @bound.measure(state.barrels)
+      is_measured = true
+    }
+
+    remaining = @bound.measure_after(@pushes[i]) else continue
+    if known is some(id) {
+      @states.set_route(id, route)
+    } else if @states.size >= limit {
+      return false
+    }
+
+    @frontier.add(Entry { id: known else @states.add(key, route), pushes: route.pushes, remaining })
+  }
+
+  true
+}
+
+// Fills in `pushes` and `keys`. Packing them all before any is looked up lets their cache misses
+// overlap.
+fn Search.list_pushes<n>(edit self, state: State<n>) {
+  @pushes.clear()
+  @keys.clear()
+  @board.each_push(state.barrels, @board.reach(state), push => {
+    if not @bound.live.has(push.to, push.kind) { return }
+    next = State { barrels: state.barrels.after(push), keeper: push.from }
+    @pushes.push(push)
+    @packing.pack(@board.normalize(next), edit @keys)
+    @states.prefetch(@keys.last_items(@packing.key_words))
+  })
+}

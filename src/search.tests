@@ -1,0 +1,46 @@
+import ./helpers { level_of }
+import ./levels
+import ./model
+
+fn search_of(drawing: Str) -> Search<1> {
+  level = level_of(drawing)
+  board = Board<1>(level.cellar)
+  Search.new(board, board.state(level.start))
+}
+
+fn fewest_pushes(drawing: Str) -> Int? {
+  var search = search_of(drawing)
+  match search.run(1_000_000) {
+    :found(id) => search.path_to(id).size - 1
+    :exhausted => none
+    :over_limit => panic("too many states")
+  }
+}
+
+test "it needs as few pushes as the model, and fails only when that does" (
+  seed: u64,
+  is_altered: Bool,
+) {
+  var drawing = model.solvable_level(seed, 5, 4, 3)
+  if is_altered { drawing = model.with_a_mark_moved(drawing, seed) }
+  expect fewest_pushes(drawing) == model.fewest_pushes(drawing)
+}
+
+test "no two stored states are only a walk apart" (seed: u64) {
+  drawing = model.solvable_level(seed, 5, 5, 4)
+  cellar = level_of(drawing).cellar
+  var search = search_of(drawing), covered = Set<Text>()
+  _ = search.run(100)
+  for id in 0..search.state_count() {
+    stored = levels.draw(cellar, search.board.position(search.state(u32(id)))).join("\n")
+    expect not covered.has(stored)
+    covered.extend(model.after_each_walk(stored))
+  }
+}
+
+test "it stops when one more state would pass its limit" {
+  drawing = "########\n#@$  . #\n########"
+  var short = search_of(drawing), enough = search_of(drawing)
+  expect short.run(3) == :over_limit and short.state_count() == 3
+  expect enough.run(4) is :found(_)
+}
