@@ -161,3 +161,15 @@ pub fn solve_everything(start: Str) -> Map<Text, Int?> {
 pub fn fewest_pushes(drawing: Str) -> Int? {
   solve_everything(drawing).get(drawing) else panic("the start is missing")
 }
+
+pub fn is_solved_by(start: Str, moves: Str) -> Bool {
+  var drawing: Text = start
+  for letter in moves.bytes {
+    way = "lurd".find(letter.lower_ascii()) else return false
+    (keeper, offset) = (keeper_of(drawing), offsets(drawing)[way])
+    if "$*oO".has(drawing[keeper + offset]) != "LURD".has(letter) { return false }
+    drawing = advance(drawing, keeper, offset) else return false
+  }
+
+  not drawing.has('$') and not drawing.has('o')
+}

@@ -1,0 +1,43 @@
+// Runs the search on bitboards that fit a level, and turns what it finds back into points and
+// moves.
+import ./board { Board, Layout }
+import ./rules { Cellar, Move, Position }
+import ./search { Search, StateLimit }
+import ./walking
+
+pub type Verdict = solved(List<Move>) | hopeless | undecided
+
+pub data Analysis { verdict: Verdict, state_count: Int }
+
+// The cellar has to be a Level's, and the position one that can come up in that level.
+pub fn analyze(cellar: Cellar, start: Position, limit: StateLimit) -> Analysis {
+  claim if result.verdict is :solved(moves) { rules.is_solution(cellar, start, moves) }
+
+  analysis = match Layout(cellar).size.ceil_div(64) {
+    1 => analyze_on(Board<1>(cellar), cellar, start, limit)
+    2 => analyze_on(Board<2>(cellar), cellar, start, limit)
+    3..=4 => analyze_on(Board<4>(cellar), cellar, start, limit)
+    5..=12 => analyze_on(Board<12>(cellar), cellar, start, limit)
+    else => analyze_on(Board<64>(cellar), cellar, start, limit)
+  }
+
+  if analysis.verdict is :solved(moves) and not rules.is_solution(cellar, start, moves) {
+    panic("the search found a solution that doesn't replay")
+  }
+
+  analysis
+}
+
+fn analyze_on<n>(board: Board<n>, cellar: Cellar, start: Position, limit: StateLimit) -> Analysis {
+  var search = Search.new(board, board.state(start))
+  verdict: Verdict = match search.run(limit) {
+    :found(id) => {
+      path = search.path_to(id)[1..].map(state => board.position(state))
+      :solved(walking.moves_through(cellar, start, path))
+    }
+    :exhausted => :hopeless
+    :over_limit => :undecided
+  }
+
+  Analysis { verdict, state_count: search.state_count() }
+}

@@ -1,0 +1,41 @@
+import ./helpers { level_of }
+import ./model
+import ./notation
+
+fn solution_of(drawing: Str) -> Text? {
+  level = level_of(drawing)
+  :solved(moves) = analyze(level.cellar, level.start, 1_000_000).verdict else return none
+  notation.format(moves)
+}
+
+fn push_count(moves: Str) -> Int { moves.bytes.count(letter => letter is 'A'..='Z') }
+
+test "a solution replays in the model, with the fewest pushes" (seed: u64) {
+  drawing = model.solvable_level(seed, 4, 5, 3)
+  moves = solution_of(drawing) else panic("a solvable level wasn't solved")
+  expect model.is_solved_by(drawing, moves)
+  expect push_count(moves) == model.fewest_pushes(drawing)
+}
+
+test "a level that starts solved needs no moves" {
+  expect solution_of("###\n#@#\n###") == ""
+  expect solution_of("######\n#@*#O#\n######") == ""
+}
+
+test "a barrel is put in place first, to stop a rolling one" {
+  expect solution_of("#########\n#@o  .. #\n#     $ #\n#       #\n#########")?.ends_with("R")
+    == true
+  expect solution_of("#########\n#@o  .  #\n#       #\n#       #\n#########") is none
+}
+
+test "rooms at the edges of each bitboard's size are solved" {
+  (width, height) =
+    each((12, 5), (10, 6), (31, 4), (12, 10), (15, 16), (42, 6), (23, 32), (34, 22), (62, 62))
+  rows = ["@", " $", " o"] + List.filled(height - 4, "") + [" .{" ".repeat(width - 3)}."]
+  edge = "#".repeat(width + 2)
+  drawing = "{edge}\n{rows.map(row => "#{row.pad_end(width)}#\n").join("")}{edge}"
+  moves = solution_of(drawing) else panic("a solvable level wasn't solved")
+
+  // The lying barrel rolls twice to the far corner, and the upright one goes straight down.
+  expect push_count(moves) == 2 + (height - 2)
+}
