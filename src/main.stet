@@ -1,2 +1,99 @@
-// The command itself comes once there's a solver for it to call.
-fn main() {}
+// The cellar command. Only this module reads or prints.
+import cli
+import io
+import system
+import ./levels { Level }
+import ./report
+import ./search { StateLimit }
+import ./solver { Verdict }
+
+// Solves barrel cellar levels, and shows where they become hopeless.
+data Options {
+  level: LevelNumber?,                  // work on only this level of the file
+  max_states: StateLimit = 50_000_000,  // give up a search at this many states
+  command: Command,
+}
+
+type Command =
+  | solve(file: cli.FileOrDash, Solve)  // find solutions with the fewest pushes
+
+data Solve {
+  steps: Bool,  // draw the cellar after each push
+}
+
+type LevelNumber = Int where it >= 1
+
+Options is cli.Cli {
+  level as "-l --level N", max_states as "--max-states N", command as "COMMAND"
+}
+
+Solve is cli.Cli
+
+// Holds the message for the user.
+type Failure { message: Text }
+
+// With several levels, the highest code is returned.
+table exit_code(verdict: Verdict) -> u8 {
+  :solved(_) => 0
+  :hopeless  => 1
+  :undecided => 3
+}
+
+// This writes at once, since the next search may take a while.
+fn print(text: Str) {
+  io.write_stdout("{text}\n") catch e { fail Failure { message: "output was lost: {e}" } }
+}
+
+// Returns the chosen levels, each with its number.
+fn read_levels(path: Path?, only: LevelNumber?) -> List<(Int, Level)> {
+  input = io.reader_or_stdin(path).read_all() catch e { fail Failure { message: "{e}" } }
+  found = levels.parse(input.utf8_lossy()) catch e {
+    fail Failure { message: "line {e.line}, column {e.column}: {e.problem.message}" }
+  }
+
+  if found.is_empty() { fail Failure { message: "the file has no levels" } }
+  number = only else return List.filled_by(found.size, i => (i + 1, found[i]))
+  if number > found.size { fail Failure { message: "the file has no level {number}" } }
+  [(number, found[number - 1])]
+}
+
+// Prints each level's heading and verdict, and then whatever `details` has to add.
+fn analyze_each(
+  chosen: [(Int, Level)],
+  limit: StateLimit,
+  details: fn(Level, solver.Analysis) -> Text?,
+) -> u8 {
+  var code: u8 = 0
+  for i, (number, level) in chosen {
+    if i > 0 { print("") }
+    print(report.heading(number, level))
+
+    analysis = solver.analyze(level.cellar, level.start, limit)
+    print(report.verdict(analysis))
+    if details(level, analysis) is some(text) { print("\n{text}") }
+    code = max(code, exit_code(analysis.verdict))
+  }
+
+  code
+}
+
+fn run(options: Options) -> u8 {
+  match options.command {
+    :solve(file, solve) => analyze_each(
+      read_levels(file.path(), options.level),
+      options.max_states,
+      (level, analysis) => {
+        if solve.steps and analysis.verdict is :solved(moves) {
+          report.steps(level, moves)
+        } else {
+          none
+        }
+      },
+    )
+  }
+}
+
+fn main() -> u8 {
+  options = cli.read<Options>("cellar") catch e { return cli.report(e) }
+  run(options) catch e { io.report(2, "cellar: {system.unquoted_line(e.message)}") }
+}

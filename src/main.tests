@@ -1,0 +1,58 @@
+// These tests run the real main on a simulated machine.
+import server/scenarios { CommandResult, run_command }
+
+const corridor = "; Corridor\n#######\n#@ $ .#\n#######\n"
+const overshoot = "#######\n#@o . #\n#######\n"
+
+fn with_tool(scene: fn()) {
+  scenarios.run(
+    main,
+    autostart: false,
+    files: [("one", corridor), ("two", "{corridor}\n{overshoot}")],
+    scene,
+  )
+}
+
+fn refusal(message: Str) -> CommandResult {
+  CommandResult { exit_code: 2, stderr: "cellar: {message}\n" }
+}
+
+const solved = "Level 1: Corridor\nSolved in 2 pushes and 3 moves (3 states):\nrRR\n"
+
+test "solve reports each level, and its exit code is the worst" with scenarios {
+  with_tool(() => {
+    hopeless = "Level 2\nHopeless: every way on was tried (1 state).\n"
+    expect run_command("solve one") == CommandResult { stdout: solved }
+    expect run_command("solve -", input: corridor) == CommandResult { stdout: solved }
+    expect run_command("solve two")
+      == CommandResult { exit_code: 1, stdout: "{solved}\n{hopeless}" }
+    expect run_command("solve two --level 2") == CommandResult { exit_code: 1, stdout: hopeless }
+    expect run_command("solve one --max-states 2") == CommandResult {
+      exit_code: 3,
+      stdout: "Level 1: Corridor\nUndecided: stopped at 2 states. Try a higher --max-states.\n",
+    }
+  })
+}
+
+test "--steps draws each push" with scenarios {
+  drawings = """
+    start     1. rR     2. R
+    #######   #######   #######
+    #@ $ .#   #  @$.#   #   @*#
+    #######   #######   #######
+    """
+  with_tool(() => {
+    expect run_command("solve one --steps") == CommandResult { stdout: "{solved}\n{drawings}\n" }
+  })
+}
+
+test "bad input is refused before any level is solved" with scenarios {
+  with_tool(() => {
+    expect run_command("solve x") == refusal("\"x\": no such file or folder")
+    expect run_command("solve -", input: "; nothing\n") == refusal("the file has no levels")
+    expect run_command("solve two -l 3") == refusal("the file has no level 3")
+    expect run_command("solve -", input: "{corridor}\n#@#")
+      == refusal("line 6, column 2: the floor isn't walled in")
+    expect run_command("solve one --max-states 0").exit_code == 2
+  })
+}

@@ -1,0 +1,67 @@
+// Words the solver's findings for a designer.
+import printf
+import ./levels { Level }
+import ./notation
+import ./rules { Move }
+import ./solver { Analysis }
+
+const page_width = 80
+const panel_gap = 3
+
+pub fn heading(number: Int, level: Level) -> Text {
+  if level.title.is_empty() { return "Level {number}" }
+  "Level {number}: {printf.replace_control_chars(level.title)}"
+}
+
+pub fn verdict(analysis: Analysis) -> Text {
+  states = counted(analysis.state_count, "state", "states")
+  match analysis.verdict {
+    :solved(moves) if moves.is_empty() => "Solved already: every barrel is on a mark."
+    :solved(moves) => "Solved in {pushes_in(moves)} and {counted(moves.size, "move", "moves")} ({states}):\n{notation.format(moves)}"
+    :hopeless => "Hopeless: every way on was tried ({states})."
+    :undecided => "Undecided: stopped at {states}. Try a higher --max-states."
+  }
+}
+
+// Draws the start, and the position after each push.
+pub fn steps(level: Level, moves: [Move]) -> Text {
+  var position = copy level.start, drawn = 0
+  var panels: List<List<Text>> = [captioned("start", levels.draw(level.cellar, position))]
+  for i, move in moves {
+    position.play(level.cellar, move) catch _ { panic("a solution has an illegal move") }
+    if move.is_push {
+      caption = "{panels.size}. {notation.format(moves[drawn..=i])}"
+      panels.push(captioned(caption, levels.draw(level.cellar, position)))
+      drawn = i + 1
+    }
+  }
+
+  side_by_side(panels)
+}
+
+fn pushes_in(moves: [Move]) -> Text { counted(moves.count(move => move.is_push), "push", "pushes") }
+
+fn counted(count: Int, one: Str, many: Str) -> Text {
+  "{count.with_commas()} {if count == 1 { one } else { many }}"
+}
+
+fn captioned(caption: Str, take rows: List<Text>) -> List<Text> {
+  rows.insert(0, caption)
+  rows
+}
+
+// Lays out panels of one height in rows that fit the page.
+fn side_by_side(panels: [List<Text>]) -> Text {
+  width = panel_gap + (panels.flat_map(panel => panel.map(line => line.size)).max() else 0)
+  var bands = List<Text>()
+  for band in panels.chunks(max((page_width + panel_gap) / width, 1)) {
+    var lines = List<Text>()
+    for row in 0..band[0].size {
+      lines.push(band.map(panel => panel[row].pad_end(width)).join("").trim_end())
+    }
+
+    bands.push(lines.join("\n"))
+  }
+
+  bands.join("\n\n")
+}
