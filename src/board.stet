@@ -42,6 +42,10 @@ pub inline fn Barrels.within<n>(self, area: Squares<n>) -> Barrels<n> {
   Barrels { upright: @upright.intersection(area), lying: @lying.intersection(area) }
 }
 
+pub inline fn Barrels.without<n>(self, square: Int) -> Barrels<n> {
+  @within(@all().without(Squares.only<n>(square)))
+}
+
 // Visits the upright barrels, and then the lying ones.
 pub inline fn Barrels.each<n>(self, visit: fn(Int, Kind)) {
   @upright.each(square => visit(square, :upright))
@@ -83,6 +87,12 @@ pub fn Board.position<n>(self, state: State<n>) -> Position {
   var barrels = Map<Point, Kind>()
   state.barrels.each((square, kind) => { barrels[@layout.point(square)] = kind })
   Position { keeper: @layout.point(state.keeper), barrels }
+}
+
+// Returns the floor that's in the area or touches it, even at a corner.
+pub inline fn Board.around<n>(self, area: Squares<n>) -> Squares<n> {
+  wide = area.union(area.forward(1)).union(area.backward(1))
+  wide.union(wide.forward(@layout.stride)).union(wide.backward(@layout.stride)).intersection(@floor)
 }
 
 // Returns the floor that the keeper can walk to without pushing.

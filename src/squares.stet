@@ -30,8 +30,6 @@ pub inline fn Squares.has<n>(self, square: Int) -> Bool {
 
 pub inline fn Squares.add<n>(edit self, square: Int) { self = @union(Squares.only<n>(square)) }
 
-pub inline fn Squares.remove<n>(edit self, square: Int) { self = @without(Squares.only<n>(square)) }
-
 pub inline fn Squares.union<n>(self, other: Squares<n>) -> Squares<n> {
   @combine(other, (a, b) => a | b)
 }
