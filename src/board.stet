@@ -67,6 +67,10 @@ pub inline fn Barrels.after<n>(self, push: Push) -> Barrels<n> {
 
 pub data State<n> { barrels: Barrels<n>, keeper: Int }
 
+pub inline fn State.after<n>(self, push: Push) -> State<n> {
+  State { barrels: @barrels.after(push), keeper: push.from }
+}
+
 pub data Board<n> { layout: Layout, floor: Squares<n>, marks: Squares<n> }
 
 pub fn Board.new<n>(cellar: Cellar) -> Board<n> {

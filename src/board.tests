@@ -9,7 +9,7 @@ test "the pushes are those that the model finds" (seed: u64) {
   state = board.state(level.start)
   var results = List<Text>()
   board.each_push(state.barrels, board.reach(state), push => {
-    next = State { barrels: state.barrels.after(push), keeper: push.from }
+    next = state.after(push)
     results.push(levels.draw(level.cellar, board.position(next)).join("\n"))
   })
 

@@ -50,10 +50,7 @@ fn can_clear<n>(board: Board<n>, live: Barrels<n>, zone: Squares<n>, start: Stat
         to += push.step
         if not live.has(to, push.kind) { continue }
         if zone.has(to) {
-          pending.push_back(State {
-            barrels: state.barrels.after(Push { ..push, to }),
-            keeper: push.from,
-          })
+          pending.push_back(state.after(Push { ..push, to }))
         } else {
           // Most arrangements can be cleared, and trying this first soon shows it.
           pending.push_front(State { barrels: state.barrels.without(push.from), keeper: push.from })

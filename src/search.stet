@@ -4,6 +4,7 @@ import ./board { Board, Push, State }
 import ./bound { Bound }
 import ./frontier { Entry, Frontier }
 import ./packing { Packing }
+import ./pattern_book { PatternBook }
 import ./state_table { Route, StateId, StateTable }
 
 pub type StateLimit = Int where 1 <= it <= state_table.max_states
@@ -15,6 +16,7 @@ const start_id: StateId = 0
 pub type Search<n> {
   pub readonly board: Board<n>,
   pub readonly bound: Bound<n>,
+  pub readonly book: PatternBook<n>,
   packing: Packing,
   states: StateTable,
   frontier: Frontier,
@@ -35,7 +37,7 @@ pub fn Search.new<n>(board: Board<n>, start: State<n>) -> Search<n> {
     frontier.add(Entry { id: start_id, pushes: 0, remaining })
   }
 
-  Search { board, bound, packing, states, frontier }
+  Search { board, bound, book: PatternBook.new(board), packing, states, frontier }
 }
 
 pub fn Search.state_count<n>(self) -> Int { @states.size }
@@ -81,7 +83,10 @@ fn Search.expand<n>(edit self, entry: Entry, limit: StateLimit) -> Bool {
       is_measured = true
     }
 
-    remaining = @bound.measure_after(@pushes[i]) else continue
+    push = @pushes[i]
+    remaining = @bound.measure_after(push) else continue
+    if @book.learn(@board, @bound.live, state.after(push), push.to) is not none { continue }
+
     if known is some(id) {
       @states.set_route(id, route)
     } else if @states.size >= limit {
@@ -101,7 +106,9 @@ fn Search.list_pushes<n>(edit self, state: State<n>) {
   @keys.clear()
   @board.each_push(state.barrels, @board.reach(state), push => {
     if not @bound.live.has(push.to, push.kind) { return }
-    next = State { barrels: state.barrels.after(push), keeper: push.from }
+    next = state.after(push)
+    if @book.find(next, push.to) is not none { return }
+
     @pushes.push(push)
     @packing.pack(@board.normalize(next), edit @keys)
     @states.prefetch(@keys.last_items(@packing.key_words))

@@ -44,3 +44,25 @@ test "it stops when one more state would pass its limit" {
   expect short.run(3) == :over_limit and short.state_count() == 3
   expect enough.run(4) is :found(_)
 }
+
+test "no learned pattern or dead square is in a position that the model can solve" (seed: u64) {
+  drawing = model.solvable_level(seed, 4, 4, 4)
+  var search = search_of(drawing)
+  while search.run(1_000_000) is :found(_) {}  // Going on past each solution learns more.
+  for position, fewest in model.solve_everything(drawing) {
+    if fewest is none { continue }
+    state = search.board.state(level_of(position).start)
+    expect not search.book.patterns.any(pattern => pattern.matches(state))
+    state.barrels.each((square, kind) => { expect search.bound.live.has(square, kind) })
+  }
+}
+
+test "a pattern is learned once, and keeps states out of the table" {
+  var search = search_of("#######\n#. $ .#\n# $   #\n# @   #\n#######")
+  expect search.run(1000) is :found(_)
+  patterns = search.book.patterns
+  expect patterns.size > 0 and patterns.all(a => patterns.count(b => a == b) == 1)
+  for id in 0..search.state_count() {
+    expect not patterns.any(pattern => pattern.matches(search.state(u32(id))))
+  }
+}
