@@ -18,42 +18,61 @@ pub inline fn Pattern.matches<n>(self, state: State<n>) -> Bool {
     and @keeper_area.has(state.keeper)
 }
 
+pub type Prover<n> {
+  pub readonly board: Board<n>,
+  live: Barrels<n>,
+
+  // How many states all of its proofs have visited.
+  pub readonly effort: Int,
+
+  // Scratch space for one game.
+  seen: Set<State<n>>,
+  pending: Deque<State<n>>,
+}
+
+// `live` has to include every square from which a barrel could get to a mark.
+pub fn Prover.new<n>(board: Board<n>, live: Barrels<n>) -> Prover<n> {
+  Prover { board, live, effort: 0, seen: Set<State<n>>(), pending: Deque<State<n>>() }
+}
+
 // If the suspect's barrels can never be cleared, returns a pattern of those that the proof needs.
-pub fn find_pattern<n>(board: Board<n>, live: Barrels<n>, suspect: State<n>) -> Pattern<n>? {
-  zone = board.around(suspect.barrels.all())
-  if can_clear(board, live, zone, suspect) { return none }
+pub fn Prover.find_pattern<n>(edit self, suspect: State<n>) -> Pattern<n>? {
+  zone = @board.around(suspect.barrels.all())
+  if @can_clear(zone, suspect) { return none }
 
   var core = suspect
   suspect.barrels.all().each(square => {
     fewer = State { ..core, barrels: core.barrels.without(square) }
-    if not can_clear(board, live, zone, fewer) { core = fewer }
+    if not @can_clear(zone, fewer) { core = fewer }
   })
 
-  Pattern { barrels: core.barrels, keeper_area: board.reach(core) }
+  Pattern { barrels: core.barrels, keeper_area: @board.reach(core) }
 }
 
-// Returns whether the easier game can be won, by getting every barrel onto a mark or out of the
-// zone.
-fn can_clear<n>(board: Board<n>, live: Barrels<n>, zone: Squares<n>, start: State<n>) -> Bool {
-  var seen = Set<State<n>>(), pending = Deque<State<n>>()
-  pending.push_back(start)
-  while pending.pop_front() is some(state) {
-    if board.marks.has_all(state.barrels.all()) { return true }
-    reach = board.reach(state)
+// Returns whether the easier game can be won, with every barrel on a mark or out of the zone.
+fn Prover.can_clear<n>(edit self, zone: Squares<n>, start: State<n>) -> Bool {
+  @seen.clear()
+  @pending.clear()
+  @pending.push_back(start)
+  while @pending.pop_front() is some(state) {
+    @effort += 1
+    if @board.marks.has_all(state.barrels.all()) { return true }
+    reach = @board.reach(state)
     normalized = State { ..state, keeper: reach.lowest() }
-    if seen.has(normalized) { continue }
-    seen.add(normalized)
+    if @seen.has(normalized) { continue }
+    @seen.add(normalized)
 
-    board.each_push(state.barrels, reach, push => {
+    @board.each_push(state.barrels, reach, push => {
       var to = push.from
       while to != push.to {
         to += push.step
-        if not live.has(to, push.kind) { continue }
+        if not @live.has(to, push.kind) { continue }
         if zone.has(to) {
-          pending.push_back(state.after(Push { ..push, to }))
+          @pending.push_back(state.after(Push { ..push, to }))
         } else {
           // Most arrangements can be cleared, and trying this first soon shows it.
-          pending.push_front(State { barrels: state.barrels.without(push.from), keeper: push.from })
+          cleared = State { barrels: state.barrels.without(push.from), keeper: push.from }
+          @pending.push_front(cleared)
           break
         }
       }

@@ -8,7 +8,8 @@ fn pattern_size(drawing: Str, choose: fn(Barrels<1>) -> Squares<1>) -> Int? {
   board = Board<1>(level.cellar)
   state = board.state(level.start)
   suspect = State { ..state, barrels: state.barrels.within(choose(state.barrels)) }
-  find_pattern(board, Bound.new(board).live, suspect)?.barrels.all().count()
+  var prover = Prover.new(board, Bound.new(board).live)
+  prover.find_pattern(suspect)?.barrels.all().count()
 }
 
 test "two barrels side by side at a wall are a pattern, and a bystander is left out" {
@@ -38,7 +39,7 @@ test "a pattern can depend on the keeper's side" {
 test "no part of a position that the model can solve is proved hopeless" (seed: u64) {
   drawing = model.solvable_level(seed, 4, 4, 4)
   board = Board<1>(level_of(drawing).cellar)
-  live = Bound.new(board).live
+  var prover = Prover.new(board, Bound.new(board).live)
   for position, fewest in model.solve_everything(drawing) {
     if fewest is none { continue }
 
@@ -47,7 +48,7 @@ test "no part of a position that the model can solve is proved hopeless" (seed: 
     var part = all
     while part != 0 {
       suspect = State { ..state, barrels: state.barrels.within(Squares { words: [part] }) }
-      expect find_pattern(board, live, suspect) is none
+      expect prover.find_pattern(suspect) is none
       part = (part - 1) & all
     }
   }

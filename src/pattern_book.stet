@@ -1,11 +1,16 @@
 // The deadlock patterns that a search has learned, and the choice of what to try proving next.
 import ./board { Barrels, Board, State }
-import ./deadlock { Pattern }
+import ./deadlock { Pattern, Prover }
 import ./squares { Squares }
 import ./state_table { hash }
 
 // Larger patterns take longer to prove, and come up less often.
 const max_barrels = 5
+
+// Most proofs fail, so their effort is rationed. After a head start, they may visit one state for
+// every few that the search asks about.
+const head_start = 100_000
+const requests_per_effort = 2
 
 const acquittal_slots = 1 << 18
 
@@ -19,13 +24,17 @@ pub type PatternBook<n> {
   // Hashes of suspects that couldn't be proved hopeless. A collision can cost a proof or a pattern,
   // but never rules a state out.
   acquittals: List<u64>,
+
+  prover: Prover<n>,
+  request_count: Int = 0,
 }
 
-pub fn PatternBook.new<n>(board: Board<n>) -> PatternBook<n> {
+pub fn PatternBook.new<n>(board: Board<n>, live: Barrels<n>) -> PatternBook<n> {
   PatternBook {
     patterns: List<Pattern<n>>(),
     by_square: List.filled_by(board.layout.size, _ => List<Int>()),
     acquittals: List.filled(acquittal_slots, u64(0)),
+    prover: Prover.new(board, live),
   }
 }
 
@@ -40,21 +49,18 @@ pub inline fn PatternBook.find<n>(self, state: State<n>, square: Int) -> Int? {
 
 // Tries to prove that the barrel on this square and those near it can never be cleared. If so,
 // returns the number of a pattern that the state matches.
-pub fn PatternBook.learn<n>(
-  edit self,
-  board: Board<n>,
-  live: Barrels<n>,
-  state: State<n>,
-  square: Int,
-) -> Int? {
-  cluster = cluster_at(board, state.barrels.all(), square)
+pub fn PatternBook.learn<n>(edit self, state: State<n>, square: Int) -> Int? {
+  @request_count += 1
+  if @prover.effort > head_start + @request_count / requests_per_effort { return none }
+
+  cluster = cluster_at(@prover.board, state.barrels.all(), square)
   suspect = State { ..state, barrels: state.barrels.within(cluster) }
   hashed = hash(suspect.barrels.lying.words, hash(cluster.words, u64(suspect.keeper + 1)))
   slot = Int(hashed % acquittal_slots)
   if @acquittals[slot] == hashed { return none }
   if @patterns.find_where(known => known.matches(suspect)) is some(number) { return number }
 
-  pattern = deadlock.find_pattern(board, live, suspect) else {
+  pattern = @prover.find_pattern(suspect) else {
     @acquittals[slot] = hashed
     return none
   }

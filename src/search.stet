@@ -37,7 +37,8 @@ pub fn Search.new<n>(board: Board<n>, start: State<n>) -> Search<n> {
     frontier.add(Entry { id: start_id, pushes: 0, remaining })
   }
 
-  Search { board, bound, book: PatternBook.new(board), packing, states, frontier }
+  book = PatternBook.new(board, bound.live)
+  Search { board, bound, book, packing, states, frontier }
 }
 
 pub fn Search.state_count<n>(self) -> Int { @states.size }
@@ -85,7 +86,7 @@ fn Search.expand<n>(edit self, entry: Entry, limit: StateLimit) -> Bool {
 
     push = @pushes[i]
     remaining = @bound.measure_after(push) else continue
-    if @book.learn(@board, @bound.live, state.after(push), push.to) is not none { continue }
+    if @book.learn(state.after(push), push.to) is not none { continue }
 
     if known is some(id) {
       @states.set_route(id, route)

@@ -107,12 +107,11 @@ pub inline fn Squares.backward<n>(self, step: Step) -> Squares<n> {
 pub inline fn Squares.flood<n>(self, free: Squares<n>, stride: Step) -> Squares<n> {
   var reached = self
   loop {
-    var grown =
-      reached.union(reached.forward(stride).union(reached.backward(stride)).intersection(free))
-    grown = grown.union(grown.forward(1).union(grown.backward(1)).intersection(free))
-    grown = grown.combine(free, fill_runs)
-    if reached.has_all(grown) { return reached }
-    reached = grown
+    vertical = reached.union(reached.forward(stride)).union(reached.backward(stride))
+    tall = vertical.intersection(free)
+    wide = tall.union(tall.forward(1)).union(tall.backward(1)).intersection(free)
+    if reached.has_all(wide) { return wide }
+    reached = wide.combine(free, fill_runs)
   }
 }
 
