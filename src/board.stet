@@ -109,6 +109,20 @@ pub inline fn Board.normalize<n>(self, state: State<n>) -> State<n> {
   State { ..state, keeper: @reach(state).lowest() }
 }
 
+// Does what `normalize` does for the state after a push, given the reach before it and that reach's
+// chokepoints. Unless the barrel lands on one, the old reach is still open, and the flood is short.
+pub inline fn Board.normalize_after<n>(
+  self,
+  next: State<n>,
+  reach: Squares<n>,
+  chokepoints: Squares<n>,
+) -> State<n> {
+  free = @floor.without(next.barrels.all())
+  var known = Squares.only<n>(next.keeper)
+  if free.has_all(chokepoints) { known = known.union(reach.intersection(free)) }
+  State { ..next, keeper: known.flood(free, @layout.stride).lowest() }
+}
+
 // Visits every push that a keeper with this reach can make.
 pub inline fn Board.each_push<n>(self, barrels: Barrels<n>, reach: Squares<n>, visit: fn(Push)) {
   free = @floor.without(barrels.all())

@@ -28,3 +28,17 @@ test "two states become equal exactly when a walk joins them" (seed: u64) {
     expect (board.normalize(other) == board.normalize(state)) == is_a_walk_away
   })
 }
+
+test "the short flood after a push agrees with a full one" (seed: u64) {
+  // The first of these fills its two words to the last bit.
+  (width, height) = each((42, 3), (10, 11))
+  level = level_of(model.solvable_level(seed, width, height, 16))
+  board = Board<2>(level.cellar)
+  state = board.state(level.start)
+  reach = board.reach(state)
+  chokepoints = reach.chokepoints(board.layout.stride)
+  board.each_push(state.barrels, reach, push => {
+    next = state.after(push)
+    expect board.normalize_after(next, reach, chokepoints) == board.normalize(next)
+  })
+}

@@ -105,13 +105,15 @@ fn Search.expand<n>(edit self, entry: Entry, limit: StateLimit) -> Bool {
 fn Search.list_pushes<n>(edit self, state: State<n>) {
   @pushes.clear()
   @keys.clear()
-  @board.each_push(state.barrels, @board.reach(state), push => {
+  reach = @board.reach(state)
+  chokepoints = reach.chokepoints(@board.layout.stride)
+  @board.each_push(state.barrels, reach, push => {
     if not @bound.live.has(push.to, push.kind) { return }
     next = state.after(push)
     if @book.find(next, push.to) is not none { return }
 
     @pushes.push(push)
-    @packing.pack(@board.normalize(next), edit @keys)
+    @packing.pack(@board.normalize_after(next, reach, chokepoints), edit @keys)
     @states.prefetch(@keys.last_items(@packing.key_words))
   })
 }

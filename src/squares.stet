@@ -115,6 +115,24 @@ pub inline fn Squares.flood<n>(self, free: Squares<n>, stride: Step) -> Squares<
   }
 }
 
+// Returns every square whose loss might split this area in two. Around any other, the neighbors
+// that are in the area form one unbroken arc, which is a way around it.
+pub inline fn Squares.chokepoints<n>(self, stride: Step) -> Squares<n> {
+  (north, south) = (@forward(stride), @backward(stride))
+  (west, east) = (@forward(1), @backward(1))
+
+  // Going clockwise, an arc starts at each neighbor that no corner joins to the one before it.
+  at_north = north.without(west.intersection(north.forward(1)))
+  at_east = east.without(north.intersection(north.backward(1)))
+  at_south = south.without(east.intersection(south.backward(1)))
+  at_west = west.without(south.intersection(south.forward(1)))
+
+  // Keep the squares where at least two arcs start.
+  in_both_halves = at_north.union(at_east).intersection(at_south.union(at_west))
+  in_one_half = at_north.intersection(at_east).union(at_south.intersection(at_west))
+  @intersection(in_both_halves.union(in_one_half))
+}
+
 // Spreads each seed up to the end of its run of free bits, which the carry of one addition does.
 inline fn fill_runs(seeds: u64, free: u64) -> u64 {
   claim every i in 0..64 {

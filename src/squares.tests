@@ -8,6 +8,15 @@ fn members(set: Squares<3>) -> List<Int> {
   squares
 }
 
+fn random_floor(edit rng: random.Rng, stride: Step) -> Squares<3> {
+  var free = Squares<3>()
+  for square in 0..size {
+    if square % stride != stride - 1 and rng.chance(0.7) { free.add(square) }
+  }
+
+  free
+}
+
 test "a set lists, counts and finds the squares that it has" (set: Squares<3>) {
   expected = List.filled_by(size + 2, i => i - 1).filter(square => set.has(square))
   expect members(set) == expected and set.count() == expected.size
@@ -23,11 +32,8 @@ test "a shift carries squares from word to word" (set: Squares<3>, step: Step) {
 }
 
 test "a flood reaches the same squares as a walk" (seed: u64, stride: Step) {
-  var rng = random.new(seed), free = Squares<3>()
-  for square in 0..size {
-    if square % stride != stride - 1 and rng.chance(0.7) { free.add(square) }
-  }
-
+  var rng = random.new(seed)
+  free = random_floor(edit rng, stride)
   start = rng.choice(members(free)) else return
   var walked = Set.of([start]), pending: List<Int> = [start]
   while pending.pop() is some(square) {
@@ -40,4 +46,16 @@ test "a flood reaches the same squares as a walk" (seed: u64, stride: Step) {
   }
 
   expect members(Squares.only<3>(start).flood(free, stride)) == walked.keys().sorted()
+}
+
+test "only a chokepoint can split an area" (seed: u64, stride: Step) {
+  var rng = random.new(seed)
+  free = random_floor(edit rng, stride)
+  area = Squares.only<3>(rng.choice(members(free)) else return).flood(free, stride)
+  for square in members(area.without(area.chokepoints(stride))) {
+    rest = area.without(Squares.only<3>(square))
+    if not rest.is_empty() {
+      expect Squares.only<3>(rest.lowest()).flood(rest, stride) == rest
+    }
+  }
 }
