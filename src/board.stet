@@ -28,10 +28,6 @@ pub data Barrels<n> { upright: Squares<n>, lying: Squares<n> }
 
 pub fn Barrels.new<n>() -> Barrels<n> { Barrels { upright: Squares<n>(), lying: Squares<n>() } }
 
-pub inline fn Barrels.has<n>(self, square: Int, kind: Kind) -> Bool {
-  if kind is :upright { @upright.has(square) } else { @lying.has(square) }
-}
-
 pub inline fn Barrels.add<n>(edit self, square: Int, kind: Kind) {
   if kind is :upright { @upright.add(square) } else { @lying.add(square) }
 }

@@ -6,14 +6,15 @@
 import ./assignment { Assignment }
 import ./board { Barrels, Board, Push }
 import ./rules { Kind }
+import ./squares { Squares }
 
 // The cost of a mark that a barrel can't get to. It's more than any sum of real distances, since a
 // board has fewer than 2^12 squares.
 const unreachable: u32 = 1 << 24
 
 pub type Bound<n> {
-  // For each kind, the squares from which a barrel might get to a mark. The other floor is dead.
-  pub readonly live: Barrels<n>,
+  // The squares from which a barrel might get to a mark. The other floor is dead.
+  pub readonly live: Squares<n>,
   mark_count: Size,
 
   // The pushes to each mark, in a row for each square and kind.
@@ -24,7 +25,7 @@ pub type Bound<n> {
 pub fn Bound.new<n>(board: Board<n>) -> Bound<n> {
   mark_count = board.marks.count()
   var bound = Bound {
-    live: Barrels<n>(),
+    live: Squares<n>(),
     mark_count,
     distances: List.filled(2 * board.layout.size * mark_count, unreachable),
     assignment: Assignment(mark_count),
@@ -36,7 +37,7 @@ pub fn Bound.new<n>(board: Board<n>) -> Bound<n> {
       for square, pushes in pushes_to(board, mark, kind) {
         if pushes == unreachable { continue }
         bound.distances[bound.row(square, kind) + column] = pushes
-        bound.live.add(square, kind)
+        bound.live.add(square)
       }
     }
 

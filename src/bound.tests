@@ -28,8 +28,6 @@ test "a push lowers the bound by at most one, and the quick measure agrees" (see
   board.each_push(state.barrels, board.reach(state), push => {
     after = bound.measure_after(push)
     expect after == afresh.measure(state.barrels.after(push))
-    if after is some(pushes) {
-      expect pushes >= before - 1 and bound.live.has(push.to, push.kind)
-    }
+    if after is some(pushes) { expect pushes >= before - 1 and bound.live.has(push.to) }
   })
 }

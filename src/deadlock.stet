@@ -20,7 +20,7 @@ pub inline fn Pattern.matches<n>(self, state: State<n>) -> Bool {
 
 pub type Prover<n> {
   pub readonly board: Board<n>,
-  live: Barrels<n>,
+  live: Squares<n>,
 
   // How many states all of its proofs have visited.
   pub readonly effort: Int,
@@ -31,7 +31,7 @@ pub type Prover<n> {
 }
 
 // `live` has to include every square from which a barrel could get to a mark.
-pub fn Prover.new<n>(board: Board<n>, live: Barrels<n>) -> Prover<n> {
+pub fn Prover.new<n>(board: Board<n>, live: Squares<n>) -> Prover<n> {
   Prover { board, live, effort: 0, seen: Set<State<n>>(), pending: Deque<State<n>>() }
 }
 
@@ -66,7 +66,7 @@ fn Prover.can_clear<n>(edit self, zone: Squares<n>, start: State<n>) -> Bool {
       var to = push.from
       while to != push.to {
         to += push.step
-        if not @live.has(to, push.kind) { continue }
+        if not @live.has(to) { continue }
         if zone.has(to) {
           @pending.push_back(state.after(Push { ..push, to }))
         } else {

@@ -29,7 +29,7 @@ pub type PatternBook<n> {
   request_count: Int = 0,
 }
 
-pub fn PatternBook.new<n>(board: Board<n>, live: Barrels<n>) -> PatternBook<n> {
+pub fn PatternBook.new<n>(board: Board<n>, live: Squares<n>) -> PatternBook<n> {
   PatternBook {
     patterns: List<Pattern<n>>(),
     by_square: List.filled_by(board.layout.size, _ => List<Int>()),

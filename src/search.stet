@@ -108,7 +108,7 @@ fn Search.list_pushes<n>(edit self, state: State<n>) {
   reach = @board.reach(state)
   chokepoints = reach.chokepoints(@board.layout.stride)
   @board.each_push(state.barrels, reach, push => {
-    if not @bound.live.has(push.to, push.kind) { return }
+    if not @bound.live.has(push.to) { return }
     next = state.after(push)
     if @book.find(next, push.to) is not none { return }
 

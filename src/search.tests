@@ -53,7 +53,7 @@ test "no learned pattern or dead square is in a position that the model can solv
     if fewest is none { continue }
     state = search.board.state(level_of(position).start)
     expect not search.book.patterns.any(pattern => pattern.matches(state))
-    state.barrels.each((square, kind) => { expect search.bound.live.has(square, kind) })
+    expect search.bound.live.has_all(state.barrels.all())
   }
 }
 
