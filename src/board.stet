@@ -28,6 +28,11 @@ pub data Barrels<n> { upright: Squares<n>, lying: Squares<n> }
 
 pub fn Barrels.new<n>() -> Barrels<n> { Barrels { upright: Squares<n>(), lying: Squares<n>() } }
 
+// There has to be a barrel on the square.
+pub inline fn Barrels.kind_at<n>(self, square: Int) -> Kind {
+  if @lying.has(square) { :lying } else { :upright }
+}
+
 pub inline fn Barrels.add<n>(edit self, square: Int, kind: Kind) {
   if kind is :upright { @upright.add(square) } else { @lying.add(square) }
 }
@@ -84,9 +89,19 @@ pub fn Board.state<n>(self, position: Position) -> State<n> {
 }
 
 pub fn Board.position<n>(self, state: State<n>) -> Position {
-  var barrels = Map<Point, Kind>()
-  state.barrels.each((square, kind) => { barrels[@layout.point(square)] = kind })
-  Position { keeper: @layout.point(state.keeper), barrels }
+  Position { keeper: @layout.point(state.keeper), barrels: @barrel_points(state.barrels) }
+}
+
+pub fn Board.barrel_points<n>(self, barrels: Barrels<n>) -> Map<Point, Kind> {
+  var kinds = Map<Point, Kind>()
+  barrels.each((square, kind) => { kinds[@layout.point(square)] = kind })
+  kinds
+}
+
+pub fn Board.points<n>(self, area: Squares<n>) -> Set<Point> {
+  var points = Set<Point>()
+  area.each(square => { points.add(@layout.point(square)) })
+  points
 }
 
 // Returns the floor that's in the area or touches it, even at a corner.
@@ -130,7 +145,7 @@ pub inline fn Board.each_push<n>(self, barrels: Barrels<n>, reach: Squares<n>, v
     }
 
     between.intersection(barrels.all()).each(from => {
-      kind: Kind = if barrels.lying.has(from) { :lying } else { :upright }
+      kind = barrels.kind_at(from)
       var to = from + step
       while kind is :lying and free.has(to + step) { to += step }
       visit(Push { kind, from, to, step })

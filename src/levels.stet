@@ -102,7 +102,7 @@ fn bad_level(first_line: Int, point: Point, problem: Problem) -> BadLevel {
   BadLevel { line: first_line + point.row, column: point.column + 1, problem }
 }
 
-table symbol_for(barrel: Kind?, is_keeper: Bool, is_mark: Bool) -> Char {
+pub table symbol_for(barrel: Kind?, is_keeper: Bool, is_mark: Bool) -> Char {
   some(:upright) | _     | false => '$'
   some(:upright) | _     | true  => '*'
   some(:lying)   | _     | false => 'o'

@@ -34,9 +34,9 @@ type Failure { message: Text }
 
 // With several levels, the highest code is returned.
 table exit_code(verdict: Verdict) -> u8 {
-  :solved(_) => 0
-  :hopeless  => 1
-  :undecided => 3
+  :solved(_)    => 0
+  :hopeless(..) => 1
+  :undecided    => 3
 }
 
 // This writes at once, since the next search may take a while.
@@ -69,7 +69,7 @@ fn analyze_each(
     print(report.heading(number, level))
 
     analysis = solver.analyze(level.cellar, level.start, limit)
-    print(report.verdict(analysis))
+    print(report.verdict(level.cellar, level.start, analysis))
     if details(level, analysis) is some(text) { print("\n{text}") }
     code = max(code, exit_code(analysis.verdict))
   }

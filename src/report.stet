@@ -2,8 +2,8 @@
 import printf
 import ./levels { Level }
 import ./notation
-import ./rules { Move }
-import ./solver { Analysis }
+import ./rules { Cellar, Move, Point, Position }
+import ./solver { Analysis, Deadlock }
 
 const page_width = 80
 const panel_gap = 3
@@ -13,12 +13,21 @@ pub fn heading(number: Int, level: Level) -> Text {
   "Level {number}: {printf.replace_control_chars(level.title)}"
 }
 
-pub fn verdict(analysis: Analysis) -> Text {
+// Words the analysis of a position.
+pub fn verdict(cellar: Cellar, position: Position, analysis: Analysis) -> Text {
   states = counted(analysis.state_count, "state", "states")
   match analysis.verdict {
     :solved(moves) if moves.is_empty() => "Solved already: every barrel is on a mark."
     :solved(moves) => "Solved in {pushes_in(moves)} and {counted(moves.size, "move", "moves")} ({states}):\n{notation.format(moves)}"
-    :hopeless => "Hopeless: every way on was tried ({states})."
+    :hopeless(:stranded(barrel, kind)) => {
+      place = "row {barrel.row + 1}, column {barrel.column + 1}"
+      alone = Deadlock { barrels: Map.of_pairs([(barrel, kind)]), keeper_area: cellar.floor }
+      "Hopeless: the barrel at {place} can't get to any mark.\n\n{culprits(cellar, position, alone)}"
+    }
+    :hopeless(:deadlocked(deadlock)) =>
+      "Hopeless: this arrangement can never be cleared.\n\n{culprits(cellar, position, deadlock)}"
+    :hopeless(:unpairable) => "Hopeless: the barrels can't each get to a different mark."
+    :hopeless(:exhausted) => "Hopeless: every way on was tried ({states})."
     :undecided => "Undecided: stopped at {states}. Try a higher --max-states."
   }
 }
@@ -37,6 +46,17 @@ pub fn steps(level: Level, moves: [Move]) -> Text {
   }
 
   side_by_side(panels)
+}
+
+// Draws a position beside just its barrels that are to blame. A ~ is floor that they shut the
+// keeper out of.
+fn culprits(cellar: Cellar, position: Position, deadlock: Deadlock) -> Text {
+  alone = levels.draw_with(cellar, point => {
+    if not deadlock.barrels.has(point) and not deadlock.keeper_area.has(point) { return '~' }
+    levels.symbol_for(deadlock.barrels.get(point), false, cellar.marks.has(point))
+  })
+
+  side_by_side([captioned("position", levels.draw(cellar, position)), captioned("to blame", alone)])
 }
 
 fn pushes_in(moves: [Move]) -> Text { counted(moves.count(move => move.is_push), "push", "pushes") }

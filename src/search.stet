@@ -5,11 +5,16 @@ import ./bound { Bound }
 import ./frontier { Entry, Frontier }
 import ./packing { Packing }
 import ./pattern_book { PatternBook }
+import ./rules { Kind }
+import ./squares { Squares }
 import ./state_table { Route, StateId, StateTable }
 
 pub type StateLimit = Int where 1 <= it <= state_table.max_states
 
 pub type Ending = found(StateId) | exhausted | over_limit
+
+// Why the start is hopeless, when that shows without a search.
+pub type Obstacle = stranded(square: Int, kind: Kind) | deadlocked(pattern: Int) | unpairable
 
 const start_id: StateId = 0
 
@@ -17,6 +22,7 @@ pub type Search<n> {
   pub readonly board: Board<n>,
   pub readonly bound: Bound<n>,
   pub readonly book: PatternBook<n>,
+  pub readonly obstacle: Obstacle?,
   packing: Packing,
   states: StateTable,
   frontier: Frontier,
@@ -33,12 +39,27 @@ pub fn Search.new<n>(board: Board<n>, start: State<n>) -> Search<n> {
   _ = states.add(key, Route { parent: start_id, pushes: 0 })
 
   var bound = Bound.new(board), frontier = Frontier()
-  if bound.measure(start.barrels) is some(remaining) {
-    frontier.add(Entry { id: start_id, pushes: 0, remaining })
+  var book = PatternBook.new(board, bound.live)
+  var obstacle = local_obstacle(bound.live, edit book, start)
+  if obstacle is none {
+    match bound.measure(start.barrels) {
+      some(remaining) => frontier.add(Entry { id: start_id, pushes: 0, remaining })
+      none => obstacle = :unpairable
+    }
   }
 
-  book = PatternBook.new(board, bound.live)
-  Search { board, bound, book, packing, states, frontier }
+  Search { board, bound, book, obstacle, packing, states, frontier }
+}
+
+fn local_obstacle<n>(live: Squares<n>, edit book: PatternBook<n>, start: State<n>) -> Obstacle? {
+  stranded = start.barrels.all().without(live)
+  if not stranded.is_empty() {
+    return :stranded(stranded.lowest(), start.barrels.kind_at(stranded.lowest()))
+  }
+
+  var pattern: Int? = none
+  start.barrels.all().each(square => { pattern = pattern else book.learn(start, square) })
+  :deadlocked(try pattern)
 }
 
 pub fn Search.state_count<n>(self) -> Int { @states.size }

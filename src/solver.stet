@@ -1,11 +1,17 @@
 // Runs the search on bitboards that fit a level, and turns what it finds back into points and
 // moves.
 import ./board { Board, Layout }
-import ./rules { Cellar, Move, Position }
+import ./deadlock { Pattern }
+import ./rules { Cellar, Kind, Move, Point, Position }
 import ./search { Search, StateLimit }
 import ./walking
 
-pub type Verdict = solved(List<Move>) | hopeless | undecided
+pub type Verdict = solved(List<Move>) | hopeless(Reason) | undecided
+
+pub type Reason = stranded(Point, Kind) | deadlocked(Deadlock) | unpairable | exhausted
+
+// Barrels that can never be cleared while the keeper is in this area.
+pub data Deadlock { barrels: Map<Point, Kind>, keeper_area: Set<Point> }
 
 pub data Analysis { verdict: Verdict, state_count: Int }
 
@@ -35,9 +41,25 @@ fn analyze_on<n>(board: Board<n>, cellar: Cellar, start: Position, limit: StateL
       path = search.path_to(id)[1..].map(state => board.position(state))
       :solved(walking.moves_through(cellar, start, path))
     }
-    :exhausted => :hopeless
+    :exhausted => :hopeless(reason(search))
     :over_limit => :undecided
   }
 
   Analysis { verdict, state_count: search.state_count() }
+}
+
+fn reason<n>(search: Search<n>) -> Reason {
+  obstacle = search.obstacle else return :exhausted
+  match obstacle {
+    :stranded(square, kind) => :stranded(search.board.layout.point(square), kind)
+    :deadlocked(number) => :deadlocked(deadlock_of(search.board, search.book.patterns[number]))
+    :unpairable => :unpairable
+  }
+}
+
+fn deadlock_of<n>(board: Board<n>, pattern: Pattern<n>) -> Deadlock {
+  Deadlock {
+    barrels: board.barrel_points(pattern.barrels),
+    keeper_area: board.points(pattern.keeper_area),
+  }
 }
