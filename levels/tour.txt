@@ -15,11 +15,12 @@
 
 ; The vault
 ########
-#  #  .#
-# $o   #
-#  $ #.#
-##@   .#
- #######
+#     ##
+# $  o #
+# #  #.#
+#.$$.. #
+#  @#  #
+########
 
 ; Overshoot
 ; This one has no solution.

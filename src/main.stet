@@ -5,7 +5,7 @@ import system
 import ./levels { Level }
 import ./report
 import ./search { StateLimit }
-import ./solver { Verdict }
+import ./solver { Analysis, Limits, Verdict }
 
 // Solves barrel cellar levels, and shows where they become hopeless.
 data Options {
@@ -16,9 +16,14 @@ data Options {
 
 type Command =
   | solve(file: cli.FileOrDash, Solve)  // find solutions with the fewest pushes
+  | traps(file: cli.FileOrDash, Traps)  // also draw the dead squares and deadlock patterns
 
 data Solve {
   steps: Bool,  // draw the cellar after each push
+}
+
+data Traps {
+  top: Size = 5,  // how many patterns to draw, soonest first
 }
 
 type LevelNumber = Int where it >= 1
@@ -28,6 +33,7 @@ Options is cli.Cli {
 }
 
 Solve is cli.Cli
+Traps is cli.Cli { top as "--top N" }
 
 // Holds the message for the user.
 type Failure { message: Text }
@@ -60,15 +66,15 @@ fn read_levels(path: Path?, only: LevelNumber?) -> List<(Int, Level)> {
 // Prints each level's heading and verdict, and then whatever `details` has to add.
 fn analyze_each(
   chosen: [(Int, Level)],
-  limit: StateLimit,
-  details: fn(Level, solver.Analysis) -> Text?,
+  limits: Limits,
+  details: fn(Level, Analysis) -> Text?,
 ) -> u8 {
   var code: u8 = 0
   for i, (number, level) in chosen {
     if i > 0 { print("") }
     print(report.heading(number, level))
 
-    analysis = solver.analyze(level.cellar, level.start, limit)
+    analysis = solver.analyze(level.cellar, level.start, limits)
     print(report.verdict(level.cellar, level.start, analysis))
     if details(level, analysis) is some(text) { print("\n{text}") }
     code = max(code, exit_code(analysis.verdict))
@@ -78,18 +84,21 @@ fn analyze_each(
 }
 
 fn run(options: Options) -> u8 {
+  limits = Limits { states: options.max_states }
   match options.command {
-    :solve(file, solve) => analyze_each(
-      read_levels(file.path(), options.level),
-      options.max_states,
-      (level, analysis) => {
-        if solve.steps and analysis.verdict is :solved(moves) {
-          report.steps(level, moves)
-        } else {
-          none
-        }
-      },
-    )
+    :solve(file, solve) => {
+      chosen = read_levels(file.path(), options.level)
+      analyze_each(chosen, limits, (level, analysis) => {
+        :solved(moves) = analysis.verdict else return none
+        if solve.steps { report.steps(level, moves) } else { none }
+      })
+    }
+    :traps(file, traps) => {
+      chosen = read_levels(file.path(), options.level)
+      analyze_each(chosen, Limits { ..limits, traps: traps.top }, (level, analysis) => {
+        report.traps(level.cellar, analysis)
+      })
+    }
   }
 }
 

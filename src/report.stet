@@ -48,6 +48,24 @@ pub fn steps(level: Level, moves: [Move]) -> Text {
   side_by_side(panels)
 }
 
+// Draws the dead squares, and each trap that the analysis describes.
+pub fn traps(cellar: Cellar, analysis: Analysis) -> Text {
+  map = levels.draw_with(cellar, point => {
+    if analysis.dead_squares.has(point) { return 'x' }
+    levels.symbol_for(none, false, cellar.marks.has(point))
+  })
+
+  var text = "A barrel on an x can never get to a mark.\n\n{map.join("\n")}\n\n"
+  text.add("The search met {counted(analysis.trap_count, "trap", "traps")}.")
+  for i, trap in analysis.traps {
+    times = counted(trap.times_met, "time", "times")
+    text.add("\n\nTrap {i + 1}, {pushes_in(trap.way_in)} in, met {times}: ")
+    text.add("{notation.format(trap.way_in)}\n{culprits(cellar, trap.position, trap.deadlock)}")
+  }
+
+  text
+}
+
 // Draws a position beside just its barrels that are to blame. A ~ is floor that they shut the
 // keeper out of.
 fn culprits(cellar: Cellar, position: Position, deadlock: Deadlock) -> Text {

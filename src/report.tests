@@ -2,7 +2,9 @@ import ./helpers { level_of }
 
 fn verdict_of(drawing: Str) -> Text {
   level = level_of(drawing)
-  verdict(level.cellar, level.start, solver.analyze(level.cellar, level.start, 1000))
+  verdict(level.cellar, level.start, solver.analyze(level.cellar, level.start, solver.Limits {
+    states: 1000,
+  }))
 }
 
 test "a barrel on a dead square is pointed out" {

@@ -16,6 +16,9 @@ pub type Ending = found(StateId) | exhausted | over_limit
 // Why the start is hopeless, when that shows without a search.
 pub type Obstacle = stranded(square: Int, kind: Kind) | deadlocked(pattern: Int) | unpairable
 
+// How often a push ran into a pattern, and the soonest that one did: after `pushes`, from `before`.
+pub data Sighting { count: Int, pushes: Int, before: StateId, push: Push }
+
 const start_id: StateId = 0
 
 pub type Search<n> {
@@ -23,6 +26,10 @@ pub type Search<n> {
   pub readonly bound: Bound<n>,
   pub readonly book: PatternBook<n>,
   pub readonly obstacle: Obstacle?,
+
+  // There's one for each of the book's patterns, unless the start has an obstacle.
+  pub readonly sightings: List<Sighting> = [],
+
   packing: Packing,
   states: StateTable,
   frontier: Frontier,
@@ -91,7 +98,7 @@ fn Search.state<n>(self, id: StateId) -> State<n> { @packing.unpack<n>(@states.k
 // Adds the states that are one push further on. Returns false if there's no room for them.
 fn Search.expand<n>(edit self, entry: Entry, limit: StateLimit) -> Bool {
   state = @state(entry.id)
-  @list_pushes(state)
+  @list_pushes(entry, state)
 
   route = Route { parent: entry.id, pushes: u32(entry.pushes + 1) }
   var is_measured = false
@@ -107,7 +114,10 @@ fn Search.expand<n>(edit self, entry: Entry, limit: StateLimit) -> Bool {
 
     push = @pushes[i]
     remaining = @bound.measure_after(push) else continue
-    if @book.learn(state.after(push), push.to) is not none { continue }
+    if @book.learn(state.after(push), push.to) is some(pattern) {
+      record_sighting(edit @sightings, pattern, entry, push)
+      continue
+    }
 
     if known is some(id) {
       @states.set_route(id, route)
@@ -123,7 +133,7 @@ fn Search.expand<n>(edit self, entry: Entry, limit: StateLimit) -> Bool {
 
 // Fills in `pushes` and `keys`. Packing them all before any is looked up lets their cache misses
 // overlap.
-fn Search.list_pushes<n>(edit self, state: State<n>) {
+fn Search.list_pushes<n>(edit self, entry: Entry, state: State<n>) {
   @pushes.clear()
   @keys.clear()
   reach = @board.reach(state)
@@ -131,10 +141,21 @@ fn Search.list_pushes<n>(edit self, state: State<n>) {
   @board.each_push(state.barrels, reach, push => {
     if not @bound.live.has(push.to) { return }
     next = state.after(push)
-    if @book.find(next, push.to) is not none { return }
+    if @book.find(next, push.to) is some(pattern) {
+      record_sighting(edit @sightings, pattern, entry, push)
+      return
+    }
 
     @pushes.push(push)
     @packing.pack(@board.normalize_after(next, reach, chokepoints), edit @keys)
     @states.prefetch(@keys.last_items(@packing.key_words))
   })
+}
+
+fn record_sighting(edit sightings: List<Sighting>, pattern: Int, entry: Entry, push: Push) {
+  latest = Sighting { count: 0, pushes: entry.pushes, before: entry.id, push }
+  if pattern == sightings.size { sightings.push(latest) }
+  edit sighting = sightings[pattern]
+  if latest.pushes < sighting.pushes { sighting = Sighting { ..latest, count: sighting.count } }
+  sighting.count += 1
 }

@@ -1,10 +1,12 @@
 import ./helpers { level_of }
 import ./model
 import ./notation
+import ./levels
 
 fn solution_of(drawing: Str) -> Text? {
   level = level_of(drawing)
-  :solved(moves) = analyze(level.cellar, level.start, 1_000_000).verdict else return none
+  :solved(moves) =
+    analyze(level.cellar, level.start, Limits { states: 1_000_000 }).verdict else return none
   notation.format(moves)
 }
 
@@ -38,4 +40,20 @@ test "rooms at the edges of each bitboard's size are solved" {
 
   // The lying barrel rolls twice to the far corner, and the upright one goes straight down.
   expect push_count(moves) == 2 + (height - 2)
+}
+
+test "the way into each trap is legal, and ends in a position that the model can't solve" (
+  seed: u64,
+) {
+  level = level_of(model.with_a_mark_moved(model.solvable_level(seed, 5, 4, 3), seed))
+  analysis = analyze(level.cellar, level.start, Limits { states: 1_000_000, traps: 4 })
+  expect analysis.traps.size == min(analysis.trap_count, 4)
+  expect analysis.traps.map(trap => trap.way_in.count(move => move.is_push)).is_sorted()
+  for trap in analysis.traps {
+    var position = copy level.start
+    for move in trap.way_in { position.play(level.cellar, move) }
+    expect position == trap.position and trap.deadlock.keeper_area.has(position.keeper)
+    expect trap.deadlock.barrels.all((point, kind) => position.barrels.get(point) == kind)
+    expect model.fewest_pushes(levels.draw(level.cellar, position).join("\n")) is none
+  }
 }
