@@ -3,7 +3,9 @@ import cli
 import io
 import system
 import ./levels { Level }
+import ./notation
 import ./report
+import ./review
 import ./search { StateLimit }
 import ./solver { Analysis, Limits, Verdict }
 
@@ -15,8 +17,9 @@ data Options {
 }
 
 type Command =
-  | solve(file: cli.FileOrDash, Solve)  // find solutions with the fewest pushes
-  | traps(file: cli.FileOrDash, Traps)  // also draw the dead squares and deadlock patterns
+  | solve(file: cli.FileOrDash, Solve)         // find solutions with the fewest pushes
+  | traps(file: cli.FileOrDash, Traps)         // also draw the dead squares and deadlock patterns
+  | review(file: cli.FileOrDash, moves: Text)  // find the push at which a line of play is lost
 
 data Solve {
   steps: Bool,  // draw the cellar after each push
@@ -83,6 +86,22 @@ fn analyze_each(
   code
 }
 
+fn review_moves(chosen: [(Int, Level)], letters: Str, limits: Limits) -> u8 {
+  [(number, level)] = chosen
+    else fail Failure { message: "the file has several levels, so choose one with --level" }
+  moves = notation.parse(letters) catch e {
+    fail Failure { message: "'{e.letter}' isn't a move: write l, u, r or d, and a capital to push" }
+  }
+
+  found = review.review_line(level.cellar, level.start, moves, limits) catch e {
+    fail Failure { message: "move {e.number}: {e.reason.message}" }
+  }
+
+  print(report.heading(number, level))
+  print(report.line_of_play(level.cellar, moves, found))
+  exit_code(found.analysis.verdict)
+}
+
 fn run(options: Options) -> u8 {
   limits = Limits { states: options.max_states }
   match options.command {
@@ -99,6 +118,7 @@ fn run(options: Options) -> u8 {
         report.traps(level.cellar, analysis)
       })
     }
+    :review(file, moves) => review_moves(read_levels(file.path(), options.level), moves, limits)
   }
 }
 

@@ -86,3 +86,49 @@ test "traps draws the dead squares and the soonest patterns" with scenarios {
     expect run_command("traps - --top 1", input: level) == CommandResult { stdout: "{expected}\n" }
   })
 }
+
+test "review names the fatal push, and a way to avoid it" with scenarios {
+  level = "#######\n#@$ . #\n#######"
+  blame = """
+    Hopeless: the barrel at row 2, column 6 can't get to any mark.
+
+    position   to blame
+    #######    #######
+    #   +$#    #   .$#
+    #######    #######
+    """
+  mended = "This keeps the pushes before it, and solves the level:\nRR"
+  with_tool(() => {
+    expect run_command("review - RRlrRl", input: level) == CommandResult {
+      exit_code: 1,
+      stdout: "Level 1\nThe level is lost at push 3 (move 5).\n{blame}\n\n{mended}\n",
+    }
+  })
+}
+
+test "review doesn't blame a push unless the level could be solved before it" with scenarios {
+  with_tool(() => {
+    expect run_command("review two R -l 2").stdout
+      == "Level 2\nFrom the start:\nHopeless: every way on was tried (1 state).\n"
+    level = "########\n#  @   #\n#  $ . #\n#      #\n########"
+    expect run_command("review - D --max-states 1", input: level).stdout
+      .contains("lost by push 1 (move 1), and perhaps sooner")
+  })
+}
+
+test "review finishes a line that can still be won, from where the keeper stands" with scenarios {
+  with_tool(() => {
+    rest = "After these moves:\nSolved in 1 push and 2 moves (2 states):\nrR\n"
+    expect run_command("review one rRl") == CommandResult { stdout: "Level 1: Corridor\n{rest}" }
+  })
+}
+
+test "review refuses moves that can't be played" with scenarios {
+  with_tool(() => {
+    expect run_command("review one rRRR") == refusal("move 4: the barrel has no room to move")
+    expect run_command("review one rx")
+      == refusal("'x' isn't a move: write l, u, r or d, and a capital to push")
+    expect run_command("review two r")
+      == refusal("the file has several levels, so choose one with --level")
+  })
+}

@@ -2,6 +2,7 @@
 import printf
 import ./levels { Level }
 import ./notation
+import ./review { Review }
 import ./rules { Cellar, Move, Point, Position }
 import ./solver { Analysis, Deadlock }
 
@@ -64,6 +65,24 @@ pub fn traps(cellar: Cellar, analysis: Analysis) -> Text {
   }
 
   text
+}
+
+pub fn line_of_play(cellar: Cellar, moves: [Move], found: Review) -> Text {
+  played = moves[..found.stage.move_count]
+  outcome = verdict(cellar, found.stage.position, found.analysis)
+  (earlier, earlier_verdict) = found.before else {
+    if played.is_empty() { return "From the start:\n{outcome}" }
+    return "After these moves:\n{outcome}"
+  }
+
+  push = "push {played.count(move => move.is_push)} (move {played.size})"
+  :solved(rescue) = earlier_verdict else {
+    doubt = "The search of the position before it reached --max-states."
+    return "The level is lost by {push}, and perhaps sooner. {doubt}\n{outcome}"
+  }
+
+  mended = notation.format(moves[..earlier.move_count] + rescue)
+  "The level is lost at {push}.\n{outcome}\n\nThis keeps the pushes before it, and solves the level:\n{mended}"
 }
 
 // Draws a position beside just its barrels that are to blame. A ~ is floor that they shut the

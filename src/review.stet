@@ -1,0 +1,49 @@
+// Finds the push at which a line of play makes a level hopeless.
+import ./rules { Cellar, Illegal, Move, Position }
+import ./solver { Analysis, Limits, Verdict }
+
+// Moves are numbered from 1.
+pub data IllegalMove { number: Int, reason: Illegal }
+
+// The position after the line's first few moves.
+pub data Stage { move_count: Size, position: Position }
+
+// If the line is hopeless, the stage is the first that was shown to be, and `before` is the verdict
+// one push earlier, unless there's no such push. Otherwise the stage is the line's end.
+pub data Review { stage: Stage, analysis: Analysis, before: (Stage, Verdict)? = none }
+
+pub fn review_line(cellar: Cellar, start: Position, moves: [Move], limits: Limits) -> Review {
+  (stages, end) = replay(cellar, start, moves)
+  var analysis = solver.analyze(cellar, end.position, limits)
+  if analysis.verdict is not :hopeless(_) { return Review { stage: end, analysis } }
+
+  // No push can save a hopeless position, so a binary search finds the first.
+  var low = 0, high = stages.size - 1, before: (Stage, Verdict)? = none
+  while low < high {
+    middle = (low + high) / 2
+    probe = solver.analyze(cellar, stages[middle].position, limits)
+    if probe.verdict is :hopeless(_) {
+      (high, analysis) = (middle, probe)
+    } else {
+      (low, before) = (middle + 1, (stages[middle], probe.verdict))
+    }
+  }
+
+  Review { stage: stages[high], analysis, before }
+}
+
+// Returns the stages at the start and after each push, and the one at the very end.
+fn replay(cellar: Cellar, start: Position, moves: [Move]) -> (List<Stage>, Stage) {
+  var stage = Stage { move_count: 0, position: start }
+  var stages: List<Stage> = [stage]
+  for move in moves {
+    stage.move_count += 1
+    stage.position.play(cellar, move) catch reason {
+      fail IllegalMove { number: stage.move_count, reason }
+    }
+
+    if move.is_push { stages.push(stage) }
+  }
+
+  (stages, stage)
+}

@@ -1,0 +1,28 @@
+import random
+import ./helpers { level_of }
+import ./levels
+import ./model
+import ./notation
+import ./walking
+
+test "the fatal push is the first after which the model finds no solution" (seed: u64) {
+  var rng = random.new(seed), line: List<Text> = [model.solvable_level(seed, 5, 4, 3)]
+  for _ in 0..rng.below(8) {
+    line.push(rng.choice(model.after_each_push(line[line.size - 1])) else break)
+  }
+
+  level = level_of(line[0])
+  path = line[1..].map(drawing => level_of(drawing).start)
+  moves = walking.moves_through(level.cellar, level.start, path)
+  review = review_line(level.cellar, level.start, moves, Limits { states: 1_000_000 })
+
+  fewest = model.solve_everything(line[0])
+  fatal = line.find_where(drawing => fewest.get(drawing) is some(none))
+  expect (review.analysis.verdict is :hopeless(_)) == (fatal is not none)
+  expect levels.draw(level.cellar, review.stage.position).join("\n")
+    == line[fatal else (line.size - 1)]
+  if fatal is some(push) {
+    some((_, :solved(rescue))) = review.before else panic("no way out was given")
+    expect model.is_solved_by(line[push - 1], notation.format(rescue))
+  }
+}
