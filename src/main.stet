@@ -11,8 +11,8 @@ import ./solver { Analysis, Limits, Verdict }
 
 // Solves barrel cellar levels, and shows where they become hopeless.
 data Options {
-  level: LevelNumber?,                  // work on only this level of the file
-  max_states: StateLimit = 50_000_000,  // give up a search at this many states
+  level: LevelNumber?,      // work on only this level of the file
+  max_states: StateLimit?,  // give up at this many states, and not at about 1 GB
   command: Command,
 }
 

@@ -19,6 +19,9 @@ pub type Obstacle = stranded(square: Int, kind: Kind) | deadlocked(pattern: Int)
 // How often a push ran into a pattern, and the soonest that one did: after `pushes`, from `before`.
 pub data Sighting { count: Int, pushes: Int, before: StateId, push: Push }
 
+// A state takes about this much beside its key: its route, its slots and its place in the frontier.
+const overhead_bytes = 24
+
 const start_id: StateId = 0
 
 pub type Search<n> {
@@ -70,6 +73,11 @@ fn local_obstacle<n>(live: Squares<n>, edit book: PatternBook<n>, start: State<n
 }
 
 pub fn Search.state_count<n>(self) -> Int { @states.size }
+
+// Returns about how many of this level's states fit in so many bytes.
+pub fn Search.states_fitting<n>(self, bytes: Size) -> Int {
+  bytes / (8 * @packing.key_words + overhead_bytes)
+}
 
 pub fn Search.run<n>(edit self, limit: StateLimit) -> Ending {
   while @frontier.pop() is some(entry) {

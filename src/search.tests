@@ -66,3 +66,9 @@ test "a pattern is learned once, and keeps states out of the table" {
     expect not patterns.any(pattern => pattern.matches(search.state(u32(id))))
   }
 }
+
+test "fewer states fit in the same memory if they have more barrels" {
+  expect search_of("#####\n#@$.#\n#####").states_fitting(3200) == 100
+  expect search_of("#########\n#@******#\n#*******#\n#*******#\n#########").states_fitting(3200)
+    == 80
+}

@@ -6,6 +6,9 @@ import ./rules { Cellar, Kind, Move, Point, Position }
 import ./search { Search, StateLimit }
 import ./walking
 
+// How much memory the states may take, if their number isn't limited.
+const default_bytes = 1_000_000_000
+
 pub type Verdict = solved(List<Move>) | hopeless(Reason) | undecided
 
 pub type Reason = stranded(Point, Kind) | deadlocked(Deadlock) | unpairable | exhausted
@@ -17,7 +20,7 @@ pub data Deadlock { barrels: Map<Point, Kind>, keeper_area: Set<Point> }
 pub data Trap { deadlock: Deadlock, times_met: Int, way_in: List<Move>, position: Position }
 
 // The most states to store, and the most traps to describe.
-pub data Limits { states: StateLimit, traps: Size = 0 }
+pub data Limits { states: StateLimit?, traps: Size = 0 }
 
 pub data Analysis {
   verdict: Verdict,
@@ -50,7 +53,7 @@ pub fn analyze(cellar: Cellar, start: Position, limits: Limits) -> Analysis {
 
 fn analyze_on<n>(board: Board<n>, cellar: Cellar, start: Position, limits: Limits) -> Analysis {
   var search = Search.new(board, board.state(start))
-  verdict: Verdict = match search.run(limits.states) {
+  verdict: Verdict = match search.run(limits.states else search.states_fitting(default_bytes)) {
     :found(id) => :solved(moves_along(board, cellar, start, search.path_to(id)))
     :exhausted => :hopeless(reason(search))
     :over_limit => :undecided
