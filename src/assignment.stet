@@ -74,11 +74,15 @@ fn find_path(edit columns: [Column], costs: [u32], start: Int, target: Int) -> I
       if column.is_settled { continue }
       distance = base + row_costs[i] - column.price
       if distance < column.distance { (column.distance, column.previous) = (distance, via) }
-      if column.distance < least { (nearest, least) = (i, column.distance) }
+
+      // Ties are common, and giving them to the target ends the search sooner.
+      rank = 2 * column.distance + Int(column.row != target)
+      if rank < least { (nearest, least) = (i, rank) }
     }
 
     if columns[nearest].row == target { return nearest }
     columns[nearest].is_settled = true
-    (row, via, base) = (columns[nearest].row, nearest, least - columns[nearest].row_price)
+    (row, via) = (columns[nearest].row, nearest)
+    base = columns[nearest].distance - columns[nearest].row_price
   }
 }
