@@ -1,0 +1,50 @@
+#!/bin/sh
+# Runs the built program, $PROGRAM, on millions of states and on the largest level that it accepts.
+set -eu
+
+cat > hard <<'END'
+############
+#.   #.#  ##
+# *$ . # #.#
+#    $ O   #
+# $ . #    #
+# @# o#    #
+# .#   # # #
+# $  ## O ##
+#. $ $ $ # #
+#      .   #
+############
+END
+
+# Each state has a key of two words. Five million have to fit in 250 MB.
+python3 - <<'END'
+import os, resource, subprocess, sys
+
+command = [os.environ["PROGRAM"], "solve", "hard", "--max-states", "5000000"]
+run = subprocess.run(command, capture_output=True, text=True)
+assert run.returncode == 3 and "stopped at 5,000,000 states" in run.stdout, run
+unit = 1 if sys.platform == "darwin" else 1024
+peak = resource.getrusage(resource.RUSAGE_CHILDREN).ru_maxrss * unit
+assert peak < 250_000_000, f"it took {peak} bytes"
+END
+
+# A room of 64 by 64, with 60 barrels to roll down it and 60 to push one square, as their stops.
+row() { printf '#%s%s #\n' "$1" "$(printf '%60s' '' | tr ' ' "$2")"; }
+wall=$(printf '%64s' '' | tr ' ' '#')
+{
+  echo "$wall"
+  row @ ' '
+  row ' ' o
+  for _ in $(seq 56); do row ' ' ' '; done
+  row ' ' .
+  row ' ' .
+  row ' ' '$'
+  row ' ' ' '
+  echo "$wall"
+} > largest
+"$PROGRAM" traps largest > out
+grep -q '^Solved in 120 pushes' out
+"$PROGRAM" review largest "$(sed -n 3p out)" > reviewed
+grep -q '^Solved already' reviewed
+"$PROGRAM" solve largest --steps > out
+grep -q '^120\. ' out
