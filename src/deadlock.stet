@@ -37,6 +37,15 @@ pub fn Prover.new<n>(board: Board<n>, live: Squares<n>) -> Prover<n> {
 
 // If the suspect's barrels can never be cleared, returns a pattern of those that the proof needs.
 pub fn Prover.find_pattern<n>(edit self, suspect: State<n>) -> Pattern<n>? {
+  // A pattern is exactly a start from which the easier game was tried and lost.
+  claim if result is some(pattern) {
+    Prover<n>.can_clear(start: State { ..suspect, barrels: pattern.barrels }) returned false
+  }
+
+  claim if result is some(pattern) {
+    pattern.keeper_area == @board.reach(State { ..suspect, barrels: pattern.barrels })
+  }
+
   zone = @board.around(suspect.barrels.all())
   if @can_clear(zone, suspect) { return none }
 

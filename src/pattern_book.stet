@@ -40,6 +40,10 @@ pub fn PatternBook.new<n>(board: Board<n>, live: Squares<n>) -> PatternBook<n> {
 
 // Returns the number of a known pattern that the state matches, among those that use this square.
 pub inline fn PatternBook.find<n>(self, state: State<n>, square: Int) -> Int? {
+  claim if result is some(number) {
+    0 <= number < @patterns.size and @patterns[number].matches(state)
+  }
+
   for number in @by_square[square] {
     if @patterns[number].matches(state) { return number }
   }
@@ -50,6 +54,8 @@ pub inline fn PatternBook.find<n>(self, state: State<n>, square: Int) -> Int? {
 // Tries to prove that the barrel on this square and those near it can never be cleared. If so,
 // returns the number of a pattern that the state matches.
 pub fn PatternBook.learn<n>(edit self, state: State<n>, square: Int) -> Int? {
+  tested claim if result is some(number) { @patterns[number].matches(state) }
+
   @request_count += 1
   if @prover.effort > head_start + @request_count / requests_per_effort { return none }
 

@@ -77,6 +77,15 @@ pub fn Position.play(edit self, cellar: Cellar, move: Move) {
   claim if succeeds { @keeper == (old @keeper).next(move.direction) }
   claim if not move.is_push { @barrels == old @barrels }
 
+  // A push moves the barrel that's ahead to where it lands, and leaves the others alone.
+  claim if succeeds and move.is_push {
+    (old @barrels).get(@keeper) is some(kind)
+      and (old self).landing(cellar, @keeper, kind, move.direction) is some(to)
+      and @barrels.get(to) == kind
+  }
+
+  claim every point, kind in old @barrels { point == @keeper or @barrels.get(point) == kind }
+
   // No barrel is lost or gained, and nothing ends up inside a wall or a barrel.
   claim @barrels.size == (old @barrels).size
   claim every point, _ in @barrels { cellar.floor.has(point) or (old @barrels).has(point) }

@@ -145,3 +145,10 @@ inline fn fill_runs(seeds: u64, free: u64) -> u64 {
 }
 
 spec fn bit(word: u64, i: Int) -> Bool { 0 <= i < 64 and (word >> i) & 1 == 1 }
+
+// Two words are enough to have a seam, which is where a shift would go wrong.
+pub proof fn shifts_move_every_square(set: Squares<2>, step: Step, square: Int) {
+  require 0 <= square < 128
+  claim set.forward(step).has(square) == set.has(square - step) by bits
+  claim set.backward(step).has(square) == set.has(square + step) by bits
+}
