@@ -53,3 +53,13 @@ test "no part of a position that the model can solve is proved hopeless" (seed: 
     }
   }
 }
+
+test "a pattern matches only its own kinds of barrel, with the keeper on its side" {
+  level = level_of("#######\n#.@$  #\n#######")
+  board = Board<1>(level.cellar)
+  var prover = Prover.new(board, Bound.new(board).live)
+  pattern = prover.find_pattern(board.state(level.start)) else panic("no pattern was found")
+  (row, is_match) =
+    each(("+ $  ", true), ("+.$ o", true), (". $@ ", false), (".@o  ", false), (".@ $ ", false))
+  expect pattern.matches(board.state(level_of("#######\n#{row}#\n#######").start)) == is_match
+}

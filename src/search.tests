@@ -72,3 +72,22 @@ test "fewer states fit in the same memory if they have more barrels" {
   expect search_of("#########\n#@******#\n#*******#\n#*******#\n#########").states_fitting(3200)
     == 80
 }
+
+test "a shorter route to a stored state replaces a longer one" (seed: u64) {
+  var search = search_of(model.solvable_level(seed, 5, 5, 3))
+  while search.run(1_000_000) is :found(_) {}
+  for id in 0..search.state_count() {
+    (state, pushes) = (search.state(u32(id)), search.states.route(u32(id)).pushes)
+    expect search.path_to(u32(id)).size == pushes + 1
+    if search.board.marks.has_all(state.barrels.all()) { continue }  // This isn't expanded.
+
+    search.board.each_push(state.barrels, search.board.reach(state), push => {
+      if search.book.patterns.any(pattern => pattern.matches(state.after(push))) { return }
+      var key = List<u64>()
+      search.packing.pack(search.board.normalize(state.after(push)), edit key)
+      if search.states.find(key) is some(next) {
+        expect search.states.route(next).pushes <= pushes + 1
+      }
+    })
+  }
+}
