@@ -64,7 +64,6 @@ fn Position.landing(self, cellar: Cellar, from: Point, kind: Kind, direction: Di
   while kind is :lying and @is_free(cellar, to.next(direction)) {
     invariant @is_free(cellar, to) and is_ahead(from, direction, to)
     invariant @is_clear_between(cellar, from, direction, to)
-    invariant kind is :lying or to == from.next(direction)
 
     to = to.next(direction)
   }
