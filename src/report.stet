@@ -19,11 +19,15 @@ pub fn verdict(cellar: Cellar, position: Position, analysis: Analysis) -> Text {
   states = counted(analysis.state_count, "state", "states")
   match analysis.verdict {
     :solved(moves) if moves.is_empty() => "Solved already: every barrel is on a mark."
-    :solved(moves) => "Solved in {pushes_in(moves)} and {counted(moves.size, "move", "moves")} ({states}):\n{notation.format(moves)}"
+    :solved(moves) => {
+      length = "{pushes_in(moves)} and {counted(moves.size, "move", "moves")}"
+      "Solved in {length} ({states}):\n{notation.format(moves)}"
+    }
     :hopeless(:stranded(barrel, kind)) => {
       place = "row {barrel.row + 1}, column {barrel.column + 1}"
       alone = Deadlock { barrels: Map.of_pairs([(barrel, kind)]), keeper_area: cellar.floor }
-      "Hopeless: the barrel at {place} can't get to any mark.\n\n{culprits(cellar, position, alone)}"
+      drawing = culprits(cellar, position, alone)
+      "Hopeless: the barrel at {place} can't get to any mark.\n\n{drawing}"
     }
     :hopeless(:deadlocked(deadlock)) =>
       "Hopeless: this arrangement can never be cleared.\n\n{culprits(cellar, position, deadlock)}"
@@ -82,7 +86,8 @@ pub fn line_of_play(cellar: Cellar, moves: [Move], found: Review) -> Text {
   }
 
   mended = notation.format(moves[..earlier.move_count] + rescue)
-  "The level is lost at {push}.\n{outcome}\n\nThis keeps the pushes before it, and solves the level:\n{mended}"
+  advice = "This keeps the pushes before it, and solves the level:\n{mended}"
+  "The level is lost at {push}.\n{outcome}\n\n{advice}"
 }
 
 // Draws a position beside just its barrels that are to blame. A ~ is floor that they shut the
