@@ -20,3 +20,17 @@ SPEC.md leaves these open. Each has the answer that the program takes today.
 5. States that differ only in where the keeper stands within the same reachable floor count as one,
    and no other states do.
 6. Millions of states fit in modest memory.
+
+## Other rules
+- The limit of 64 by 64 is this program's own. It keeps a row of floor within one word.
+- A search that reaches its limit is reported as undecided, and never as hopeless.
+- One malformed level makes the whole file an error, before any level is solved.
+- With several levels, the exit code is the highest of theirs.
+- Each walk between pushes is a shortest one, but the total number of moves may not be the least.
+- A barrel or a mark may be in a room that the keeper can't enter, if that room is walled in too.
+- `traps` lists only the patterns that the search met, of up to five neighboring barrels. Those met
+  after the fewest pushes come first. A square without an x may still be a bad place for a barrel,
+  and the way into a trap may have lost the level before its last push.
+- If `review` can't decide the position before a hopeless one, it says "perhaps sooner". If the
+  moves leave the level solvable, it prints the rest of a solution.
+- Rows, columns, lines, levels, moves and pushes are numbered from 1 in all that's printed.
