@@ -46,3 +46,5 @@ pub inline fn Areas.around(self, a: Spot, b: Spot, keeper: Cell) -> Int {
   while area + 1 < end and not @cells[area].has(keeper) { area += 1 }
   area
 }
+
+pub inline fn Areas.lowest_cell(self, area: Int) -> Cell { @cells[area].lowest() }
