@@ -30,12 +30,20 @@ inline fn by_row(row: fn(Lane16) -> u32) -> Grid {
 
 pub inline fn Grid.new() -> Grid { Grid { rows: [u32(0); 16] } }
 
-pub inline fn Grid.only(cell: Cell) -> Grid {
-  (row, bit) = (u32(cell >> 5), u32(1) << (cell & 31))
+pub inline fn Grid.only(cell: Cell) -> Grid { Grid.only_if(true, cell) }
+
+pub inline fn Grid.only_if(is_wanted: Bool, cell: Cell) -> Grid {
+  (row, bit) = (u32(cell >> 5), u32(is_wanted) << (cell & 31))
   by_row(k => if u32(k) == row { bit } else { 0 })
 }
 
 pub inline fn Grid.has(self, cell: Cell) -> Bool { (@rows[cell >> 5] >> (cell & 31)) & 1 == 1 }
+
+// Returns 1 for each of the cells that's in the set, and 0 for the others.
+pub inline fn Grid.has_each(self, cells: [u32; 16]) -> [u32; 16] {
+  rows = @rows
+  by_row(k => (rows[Int((cells[k] >> 5) & 15)] >> Int(cells[k] & 31)) & 1).rows
+}
 
 pub inline fn Grid.add(edit self, cell: Cell) { self = @union(Grid.only(cell)) }
 
@@ -58,6 +66,28 @@ pub inline fn Grid.lowest(self) -> Cell {
   row = @used_rows().trailing_zeros()
   32 * row + @rows[row].trailing_zeros()
 }
+
+// Returns the last cell of the set's unbroken run that begins just ahead of this one.
+pub inline fn Grid.end_of_run(self, cell: Cell, way: Way) -> Cell {
+  (row, column) = (cell >> 5, cell & 31)
+  bit = u32(1) << column
+  in_column = u32(masks.bitmask_x16(k => @rows[k] & bit != 0))
+
+  // Working out all four is quicker than guessing which is wanted.
+  ends = [
+    cell - run_below(@rows[row], column),
+    cell - 32 * run_below(in_column, row),
+    cell + run_above(@rows[row], column),
+    cell + 32 * run_above(in_column, row),
+  ]
+  ends[way]
+}
+
+inline fn run_below(line: u32, at: masks.Lane32) -> Int {
+  (~((line <<% (31 - at)) <<% 1)).leading_zeros()
+}
+
+inline fn run_above(line: u32, at: masks.Lane32) -> Int { (~((line >> at) >> 1)).trailing_zeros() }
 
 // Moves every cell some steps in one direction.
 pub inline fn Grid.shifted(self, way: Way, steps: Int = 1) -> Grid {

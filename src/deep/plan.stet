@@ -74,14 +74,3 @@ pub fn Plan.spot_at(self, point: Point) -> Spot {
 }
 
 pub inline fn Plan.mark(self, lane: Lane16) -> Cell { Int(@marks[lane]) }
-
-// Returns 1 for each mark that's in the set, and 0 for the others.
-pub inline fn Plan.marks_in(self, set: Grid) -> [u32; 16] {
-  (rows, marks) = (set.rows, @marks)
-  var found = [u32(0); 16]
-  for k in 0..16 {
-    found[k] = (rows[Int((marks[k] >> 5) & 15)] >> Int(marks[k] & 31)) & 1
-  }
-
-  found
-}

@@ -21,5 +21,5 @@ test "spots, cells and points name the same squares" (seed: u64) {
   expect Set.of(plan.points) == cellar.floor
   for spot in 0..plan.points.size { expect plan.spot(plan.cell(u8(spot))) == spot }
   expect Set.of(List.filled_by(3, lane => plan.points[plan.spot(plan.mark(lane))])) == cellar.marks
-  expect plan.marks_in(Grid.only(plan.mark(1)))[..3] == [0, 1, 0]
+  expect Grid.only(plan.mark(1)).has_each(plan.marks)[..3] == [0, 1, 0]
 }

@@ -1,0 +1,94 @@
+// The pushes that can be made in a placement, and where each leaves the keeper.
+import masks { Lane16 }
+import ./grid { Cell, Grid, Way, ahead, behind, opposite }
+import ./placement { Placement, Tilt }
+import ./plan { Plan }
+
+pub data Push { tilt: Tilt, from: Cell, to: Cell, way: Way }
+
+// The two cells have to be different, and in line.
+pub inline fn Push.between(tilt: Tilt, from: Cell, to: Cell) -> Push {
+  Push { tilt, from, to, way: 2 * Int(to > from) + Int((from ^ to) & 31 == 0) }
+}
+
+// A placement as bitboards.
+pub data Scene { barrels: Grid, lying: Grid, free: Grid, reach: Grid, chokepoints: Grid }
+
+pub inline fn Scene.new(plan: Plan, placement: Placement) -> Scene {
+  var barrels = Grid(), lying = Grid()
+  for barrel in 0..plan.barrel_count {
+    cell = plan.cell(placement.spots[barrel])
+    barrels.add(cell)
+    lying = lying.union(Grid.only_if(placement.tilt(barrel) == 1, cell))
+  }
+
+  free = plan.floor.without(barrels)
+  reach = Grid.only(plan.cell(placement.keeper)).flood(free)
+  Scene { barrels, lying, free, reach, chokepoints: reach.chokepoints() }
+}
+
+// Visits every push, with the number of the barrel that it moves.
+pub inline fn Scene.each_push(self, plan: Plan, placement: Placement, visit: fn(Lane16, Push)) {
+  var cells = [u32(511); 16]
+  for barrel in 0..plan.barrel_count { cells[barrel] = u32(plan.cell(placement.spots[barrel])) }
+  var pending = @movable(cells, 0) | @movable(cells, 1) | @movable(cells, 2) | @movable(cells, 3)
+  while pending != 0 {
+    (way, barrel) = (pending.trailing_zeros() >> 4, pending.trailing_zeros() & 15)
+    pending &= pending - 1
+    (tilt, from) = (placement.tilt(barrel), Int(cells[barrel]))
+    next = ahead(from, way)
+    to = next + tilt * (@free.end_of_run(from, way) - next)
+    visit(barrel, Push { tilt, from, to, way })
+  }
+}
+
+// Returns bit 16 * way + b for each barrel b that can be pushed that way.
+inline fn Scene.movable(self, cells: [u32; 16], way: Way) -> u64 {
+  found = @reach.shifted(way).intersection(@free.shifted(opposite(way))).has_each(cells)
+  u64(masks.bitmask_x16(k => found[k] != 0)) << (16 * way)
+}
+
+// Returns the lowest cell that the keeper can reach after a push. Unless the barrel lands on a
+// chokepoint, the old reach is still open, and the flood is short.
+pub inline fn Scene.keeper_after(self, push: Push) -> Cell {
+  (from, to) = (Grid.only(push.from), Grid.only(push.to))
+  known = if @chokepoints.has(push.to) { from } else { from.union(@reach.without(to)) }
+  known.flood(@free.union(from).without(to)).lowest()
+}
+
+// The push that led to a state, and the floor that's in reach both before and after it.
+pub type LastPush { push: Push, shared: Grid, chokepoints: Grid }
+
+pub inline fn LastPush.new(scene: Scene, push: Push) -> LastPush {
+  shared = Grid.only(behind(push.from, push.way)).flood(scene.reach.without(Grid.only(push.from)))
+  LastPush { push, shared, chokepoints: shared.chokepoints() }
+}
+
+// Returns true only if making `next` before this push is legal, leads to the same state, and puts
+// the two in order of rank. The search leaves such a push out. No state is lost that way, because
+// the last push of highest rank among a state's shortest routes is never left out.
+pub inline fn LastPush.belongs_after(self, next: Push) -> Bool {
+  last = @push
+  (stand, next_stand) = (behind(last.from, last.way), behind(next.from, next.way))
+  if next.rank() >= last.rank() or not @shared.has(next_stand) { return false }
+  interferes = (next.from == last.to)
+    | (next.to == stand)
+    | next.passes(last.from)
+    | last.passes(next.to)
+    | next.is_stopped_by(last.to)
+    | last.is_stopped_by(next.from)
+  if interferes { return false }
+  not @chokepoints.has(next.to)
+    or Grid.only(stand).flood(@shared.without(Grid.only(next.to))).has(next_stand)
+}
+
+// Rolls come first, since they're the pushes that most often spoil a state.
+inline fn Push.rank(self) -> Int { @from - 512 * @tilt }
+
+inline fn Push.passes(self, cell: Cell) -> Bool {
+  (min(@from, @to) <= cell)
+    & (cell <= max(@from, @to))
+    & ((@way & 1 == 0) | ((cell ^ @from) & 31 == 0))
+}
+
+inline fn Push.is_stopped_by(self, cell: Cell) -> Bool { (@tilt == 1) & (ahead(@to, @way) == cell) }
