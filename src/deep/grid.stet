@@ -20,6 +20,14 @@ pub inline fn ahead(cell: Cell, way: Way) -> Cell { (cell + offsets[way]) & 511 
 
 pub inline fn behind(cell: Cell, way: Way) -> Cell { ahead(cell, opposite(way)) }
 
+// Unlike a loop, this gives the compiler each way as a constant.
+pub inline fn each_way(visit: fn(Way)) {
+  visit(0)
+  visit(1)
+  visit(2)
+  visit(3)
+}
+
 pub data Grid { rows: [u32; 16] }
 
 inline fn by_row(row: fn(Lane16) -> u32) -> Grid {

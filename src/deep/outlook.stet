@@ -1,0 +1,163 @@
+// Shows that a state can't be solved within a budget of pushes, mostly for lack of backstops.
+//
+// The pairing says how many pushes each barrel can afford. Its trail is the cells that it can visit
+// with those, on its way to a mark. A roll can end only at a wall or at another barrel's trail, so
+// some marks turn out to be further away. That leaves the barrels less to spend, and so on, until
+// the budget is broken or nothing changes.
+import masks { Lane16 }
+import ./chart { Chart }
+import ./grid { Grid, Way, opposite }
+import ./pairing { Costs, Pairing, by_mark, far }
+import ./placement { Placement }
+
+// This is all scratch space. Each array has an item for each barrel.
+pub type Outlook {
+  pairing: Pairing,
+
+  // The most pushes that a barrel can spend on getting to each mark, or -1 if that's too few.
+  allowances: [Costs; 16],
+
+  // What each mark costs along the trail, and the cells where a backstop would extend it.
+  costs: [Costs; 16],
+  trails: [Grid; 16],
+  wanted: [Grid; 16],
+
+  // How many steps it has taken along trails, in all.
+  pub readonly effort: Int,
+}
+
+pub fn Outlook.new(chart: Chart) -> Outlook {
+  Outlook {
+    pairing: Pairing(chart.plan.barrel_count),
+    allowances: [[0; 16]; 16],
+    costs: [[0; 16]; 16],
+    trails: [Grid(); 16],
+    wanted: [Grid(); 16],
+    effort: 0,
+  }
+}
+
+// Returns false only if no solution has at most `budget` pushes. With no budget, it returns false
+// only if there's no solution at all. The pairing and its rests have to be the placement's.
+pub simd fn Outlook.allows(
+  edit self,
+  chart: Chart,
+  placement: Placement,
+  pairing: Pairing,
+  rests: [Costs; 16],
+  budget: i16?,
+) -> Bool {
+  (@pairing, @allowances) = (pairing, rests)
+  loop {
+    open = @share_out(chart, placement, budget)
+    @trace_all(chart, placement, open)
+
+    var has_changed = false
+    for barrel in 0..chart.plan.barrel_count {
+      (allowed, known, traced) = (@allowances[barrel], @pairing.costs[barrel], @costs[barrel])
+      costs = by_mark(k => if traced[k] > allowed[k] { far } else { max(known[k], traced[k]) })
+      has_changed |= masks.bitmask_x16(k => (allowed[k] >= 0) & (costs[k] != known[k])) != 0
+      if not @pairing.raise(barrel, costs) or @pairing.total > (budget else far) { return false }
+    }
+
+    if not has_changed { return true }
+    @pairing.find_rests(edit @allowances)
+  }
+}
+
+// Turns the rests in `allowances` into allowances. Returns the floor that's in reach past all the
+// barrels that can afford to move.
+inline fn Outlook.share_out(edit self, chart: Chart, placement: Placement, budget: i16?) -> Grid {
+  // Costs are capped, so with no budget, every trail has to be affordable on top of any pairing.
+  total = budget else (2 * far)
+  var fixed = Grid()
+  for barrel in 0..chart.plan.barrel_count {
+    (rests, known) = (@allowances[barrel], @pairing.costs[barrel])
+    allowed =
+      by_mark(k => if known[k] + rests[k] <= min(total, far - 1) { total - rests[k] } else { -1 })
+    @allowances[barrel] = allowed
+    is_fixed = masks.bitmask_x16(k => allowed[k] > 0) == 0
+    fixed = fixed.union(Grid.only_if(is_fixed, chart.plan.cell(placement.spots[barrel])))
+  }
+
+  Grid.only(chart.plan.cell(placement.keeper)).flood(chart.plan.floor.without(fixed))
+}
+
+// Grows the trails from where the barrels are, so that two can't each be the other's only way out.
+inline fn Outlook.trace_all(edit self, chart: Chart, placement: Placement, open: Grid) {
+  count = chart.plan.barrel_count
+  var on_a_trail = Grid(), on_two_trails = Grid()
+  for barrel in 0..count {
+    @trails[barrel] = Grid.only(chart.plan.cell(placement.spots[barrel]))
+    on_a_trail = on_a_trail.union(@trails[barrel])
+  }
+
+  // The upright barrels are in the low half, so that they go first.
+  lying = u32(placement.lying)
+  var pending = (((u32(1) << count) - 1) ^ lying) | (lying << 16)
+  while pending != 0 {
+    barrel = pending.trailing_zeros() & 15
+    pending &= pending - 1
+    before = @trails[barrel]
+    @trace(chart, placement, barrel, open, on_two_trails.union(on_a_trail.without(before)))
+    added = @trails[barrel].without(before)
+    on_two_trails = on_two_trails.union(on_a_trail.intersection(added))
+    on_a_trail = on_a_trail.union(added)
+    if pending != 0 { continue }
+
+    for other in 0..count {
+      backstops = on_two_trails.union(on_a_trail.without(@trails[other]))
+      pending |= u32(@wanted[other].has_any(backstops)) << other
+    }
+  }
+}
+
+// Searches breadth first for where one barrel can go.
+inline fn Outlook.trace(
+  edit self,
+  chart: Chart,
+  placement: Placement,
+  barrel: Lane16,
+  open: Grid,
+  backstops: Grid,
+) {
+  (tilt, allowed) = (placement.tilt(barrel), @allowances[barrel])
+  marks = masks.bitmask_x16(k => allowed[k] > 0)
+  var front = Grid.only(chart.plan.cell(placement.spots[barrel]))
+  var trail = Grid(), wanted = Grid(), costs = [far; 16], pushes: i16 = 0
+  while not front.is_empty() {
+    trail = trail.union(front)
+    arrived = front.has_each(chart.plan.marks)
+    costs = by_mark(k => if i16(arrived[k]) == 1 { pushes } else { costs[k] })
+    pushes += 1
+
+    var affordable = Grid(), pending = marks
+    while pending != 0 {
+      mark = pending.trailing_zeros()
+      pending &= pending - 1
+      affordable =
+        affordable.union(chart.distances.within(@allowances[barrel][mark] - pushes, tilt, mark))
+    }
+
+    affordable = affordable.without(trail)
+    if affordable.is_empty() { break }
+    var next = Grid()
+    grid.each_way(way => {
+      moved = front.intersection(open.shifted(way)).shifted(way).intersection(open)
+      if tilt == 0 {
+        next = next.union(moved)
+      } else {
+        ends = moved.slid(way, open).intersection(chart.distances.stops[way])
+        unstopped = ends.intersection(open.without(backstops).shifted(opposite(way)))
+        next = next.union(ends.without(unstopped))
+        wanted = wanted.union(unstopped.intersection(affordable).shifted(way))
+      }
+    })
+
+    front = next.intersection(affordable)
+  }
+
+  @effort += pushes
+  (@trails[barrel], @wanted[barrel]) = (trail, wanted)
+  @costs[barrel] = by_mark(k => if costs[k] == far { far } else { min(costs[k], pairing.max_cost) })
+}
