@@ -21,9 +21,6 @@ pub type Outlook {
   costs: [Costs; 16],
   trails: [Grid; 16],
   wanted: [Grid; 16],
-
-  // How many steps it has taken along trails, in all.
-  pub readonly effort: Int,
 }
 
 pub fn Outlook.new(chart: Chart) -> Outlook {
@@ -33,7 +30,6 @@ pub fn Outlook.new(chart: Chart) -> Outlook {
     costs: [[0; 16]; 16],
     trails: [Grid(); 16],
     wanted: [Grid(); 16],
-    effort: 0,
   }
 }
 
@@ -157,7 +153,6 @@ inline fn Outlook.trace(
     front = next.intersection(affordable)
   }
 
-  @effort += pushes
   (@trails[barrel], @wanted[barrel]) = (trail, wanted)
   @costs[barrel] = by_mark(k => if costs[k] == far { far } else { min(costs[k], pairing.max_cost) })
 }
