@@ -30,7 +30,7 @@ pub type Search<n> {
   pub readonly book: PatternBook<n>,
   pub readonly obstacle: Obstacle?,
 
-  // There's one for each of the book's patterns, unless the start has an obstacle.
+  // There's one for each pattern that `run` has learned.
   pub readonly sightings: List<Sighting> = [],
 
   packing: Packing,
@@ -88,6 +88,13 @@ pub fn Search.run<n>(edit self, limit: StateLimit) -> Ending {
   }
 
   :exhausted
+}
+
+// For another search of this level: returns the number of a pattern that a push to the square has
+// run into, which may be a new one. This search can't be run afterward.
+pub fn Search.examine<n>(edit self, state: State<n>, square: Int) -> Int? {
+  if not @bound.live.has(square) { return none }
+  @book.find(state, square) else @book.learn(state, square)
 }
 
 // Returns the states from the start to this one, each a push after the last.

@@ -3,12 +3,14 @@
 // In a round, each shard's nearest states are expanded, and then each shard stores the successors
 // that belong to it. The estimate rises only when no shard has a state left that might meet it, so
 // the first solved state has been reached by the fewest pushes.
+import /src/rules { Position }
 import ./chart { Chart }
 import ./expander { Expander, node_of }
 import ./placement { Placement }
 import ./plan { Plan }
 import ./pushes { Scene }
 import ./shard { Offer, Shard, shard_count, shard_of }
+import ./snares { Snares }
 import ./tree { Link, Tree }
 
 // How many states a shard expands in a round. Few make a quick dive to a solution, and many keep
@@ -24,7 +26,8 @@ pub type DeepSearch {
   pub readonly tree: Tree,
   limit: Int,
   shards: List<Shard>,
-  expanders: List<Expander>,
+  pub readonly expanders: List<Expander>,
+  pub snares: Snares = Snares(),
   pub readonly estimate: Int = 0,
 }
 
@@ -45,6 +48,11 @@ pub fn DeepSearch.of(plan: Plan, start: Placement, limit: Int) -> DeepSearch? {
 
 pub fn DeepSearch.state_count(self) -> Int { @shards.sum(shard => shard.links.size) }
 
+// Returns the position after each push on the way to a state. Where its keeper is means nothing.
+pub fn DeepSearch.path_to(self, link: Link) -> List<Position> {
+  @tree.path_to(link).map(placement => placement.position(@chart.plan))
+}
+
 // Plays one round. Returns none if the search goes on.
 pub fn DeepSearch.advance(edit self) -> Ending? {
   batch = (@tree.nodes.size / nodes_per_batch_item).clamp(min_batch, max_batch)
@@ -56,7 +64,9 @@ pub fn DeepSearch.advance(edit self) -> Ending? {
     @estimate += 1
   }
 
-  @expanders.parallel_each((i, edit expander) => expander.run(@chart, @tree, @shards[i], @estimate))
+  @expanders.parallel_each(
+    (i, edit expander) => expander.run(@chart, @snares, @tree, @shards[i], @estimate)
+  )
   if @expanders.first_where(expander => expander.solved is not none)?.solved is some(link) {
     return :found(link)
   }

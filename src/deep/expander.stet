@@ -6,10 +6,19 @@ import ./pairing { Costs, Pairing, far, least_sum }
 import ./placement { Placement }
 import ./pushes { LastPush, Push, Scene }
 import ./shard { Offer, Shard, shard_count, shard_of }
+import ./snares { Snares }
 import ./tree { Link, Node, Tree }
 
 // A state that's been put off until it has this many pushes to spare may be hopeless.
 const suspicious_slack = 8
+
+// Proving a pattern is slow, so it's tried after every push near the start, where the traps that
+// a designer is shown lie, and after a sample of the rest.
+const early_pushes = 3
+const sample_rate = 1024
+
+// A push from a state that takes `pushes` to reach.
+pub data Encounter { before: Link, pushes: Int, barrel: Lane16, push: Push }
 
 // A state that needs more pushes than its estimate left it.
 pub data Delay { id: u32, pushes: Int, remaining: Int }
@@ -21,6 +30,10 @@ pub type Expander {
   pub readonly delays: List<Delay> = [],
   pub readonly solved: Link? = none,
 
+  // The pushes that ran into a known pattern, with its number, and some that might show a new one.
+  pub readonly caught: List<(Int, Encounter)> = [],
+  pub readonly suspects: List<Encounter> = [],
+
   // These belong to the state that's being expanded.
   pairing: Pairing,
   rests: [Costs; 16] = [[0; 16]; 16],
@@ -31,10 +44,19 @@ pub fn Expander.new(chart: Chart) -> Expander {
   Expander { pairing: Pairing(chart.plan.barrel_count), outlook: Outlook(chart) }
 }
 
-pub simd fn Expander.run(edit self, chart: Chart, tree: Tree, shard: Shard, estimate: Int) {
+pub simd fn Expander.run(
+  edit self,
+  chart: Chart,
+  snares: Snares,
+  tree: Tree,
+  shard: Shard,
+  estimate: Int,
+) {
   for edit offers in @offers { offers.clear() }
   @nodes.clear()
   @delays.clear()
+  @caught.clear()
+  @suspects.clear()
   for id in shard.due {
     link = shard.links[id]
     (placement, pushes) = (tree.placement(link), tree.pushes(link))
@@ -49,7 +71,7 @@ pub simd fn Expander.run(edit self, chart: Chart, tree: Tree, shard: Shard, esti
     if remaining > budget {
       @delays.push(Delay { id, pushes, remaining })
     } else {
-      @expand(chart, tree, link, placement, estimate)
+      @expand(chart, snares, tree, link, placement, estimate)
     }
   }
 }
@@ -85,6 +107,7 @@ inline fn Expander.closer_bound(
 inline fn Expander.expand(
   edit self,
   chart: Chart,
+  snares: Snares,
   tree: Tree,
   link: Link,
   placement: Placement,
@@ -104,15 +127,22 @@ inline fn Expander.expand(
   scene.each_push(plan, placement, (barrel, push) => {
     if last is some(earlier) and earlier.belongs_after(push) { return }
     (from, to) = (placement.spots[barrel], plan.spot(push.to))
+    moved_hash = barrels_hash ^ tree.barrel_hash(push.tilt, from) ^ tree.barrel_hash(push.tilt, to)
+    if snares.find(scene, push, to) is some(number) {
+      @caught.push((number, Encounter { before: link, pushes: pushes - 1, barrel, push }))
+      return
+    }
+
+    if pushes <= early_pushes or moved_hash % sample_rate == 0 {
+      @suspects.push(Encounter { before: link, pushes: pushes - 1, barrel, push })
+    }
+
     remaining = least_sum(chart.distances.costs(push.tilt, to, from), @rests[barrel])
     if remaining >= far { return }
     if (push.tilt == 1) & (not chart.distances.stops[push.way].has(push.to)) { return }
 
     keeper = plan.spot(scene.keeper_after(push))
-    hash = barrels_hash
-      ^ tree.barrel_hash(push.tilt, from)
-      ^ tree.barrel_hash(push.tilt, to)
-      ^ tree.keeper_hash(keeper)
+    hash = moved_hash ^ tree.keeper_hash(keeper)
     @offers[shard_of(hash)].push(Offer {
       link: Link { parent: u32(@nodes.size), barrel: @pairing.marks[barrel], to, keeper },
       hash: u32.wrap(hash),

@@ -1,0 +1,28 @@
+import /src/board { Board }
+import /src/helpers { level_of }
+import /src/model
+import /src/search { Search }
+import ./placement { Placement }
+
+test "a push is caught exactly when the pattern book would catch it" (seed: u64) {
+  drawing = model.solvable_level(seed, 4, 4, 4)
+  level = level_of(drawing)
+  plan = Plan.of(level.cellar) else panic("it doesn't fit")
+  board = Board<1>(level.cellar)
+  var plain = Search.new(board, board.state(level.start)), snares = Snares()
+  while plain.run(1_000_000) is :found(_) {}
+  for pattern in plain.book.patterns { snares.add(plan, board.layout, pattern) }
+
+  for position, _ in model.solve_everything(drawing) {
+    placement = Placement.of(plan, level_of(position).start)
+    scene = Scene(plan, placement)
+    scene.each_push(plan, placement, (barrel, push) => {
+      to = plan.spot(push.to)
+      var next = Placement { ..placement, keeper: plan.spot(push.from) }
+      next.spots[barrel] = to
+      expected =
+        plain.book.find(board.state(next.position(plan)), board.layout.square(plan.points[to]))
+      expect snares.find(scene, push, to) == expected
+    })
+  }
+}
