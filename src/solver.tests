@@ -3,10 +3,13 @@ import ./model
 import ./notation
 import ./levels
 
-fn solution_of(drawing: Str) -> Text? {
+fn solution_of(drawing: Str, handover: StateLimit = 1_000_000) -> Text? {
   level = level_of(drawing)
-  :solved(moves) =
-    analyze(level.cellar, level.start, Limits { states: 1_000_000 }).verdict else return none
+  :solved(moves) = analyze(level.cellar, level.start, Limits {
+    states: 1_000_000,
+    handover,
+  }).verdict else return none
+
   notation.format(moves)
 }
 
@@ -14,7 +17,7 @@ fn push_count(moves: Str) -> Int { moves.bytes.count(letter => letter is 'A'..='
 
 test "a solution replays in the model, with the fewest pushes" (seed: u64) {
   drawing = model.solvable_level(seed, 4, 5, 3)
-  moves = solution_of(drawing) else panic("a solvable level wasn't solved")
+  moves = solution_of(drawing, each(1, 1_000_000)) else panic("a solvable level wasn't solved")
   expect model.is_solved_by(drawing, moves)
   expect push_count(moves) == model.fewest_pushes(drawing)
 }
@@ -46,7 +49,12 @@ test "the way into each trap is legal, and ends in a position that the model can
   seed: u64,
 ) {
   level = level_of(model.with_a_mark_moved(model.solvable_level(seed, 5, 4, 3), seed))
-  analysis = analyze(level.cellar, level.start, Limits { states: 1_000_000, traps: 4 })
+  analysis = analyze(level.cellar, level.start, Limits {
+    states: 1_000_000,
+    traps: 4,
+    handover: each(3, 1_000_000),
+  })
+
   expect analysis.traps.size == min(analysis.trap_count, 4)
   expect analysis.traps.map(trap => trap.way_in.count(move => move.is_push)).is_sorted()
   for trap in analysis.traps {
