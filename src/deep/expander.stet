@@ -1,7 +1,7 @@
 // Expands one shard's due states. It only reads what's shared, and leaves what it finds in itself.
 import masks { Lane16 }
 import ./chart { Chart }
-import ./outlook { Outlook }
+import ./outlook { Budget, Outlook }
 import ./pairing { Costs, Pairing, far, least_sum }
 import ./placement { Placement }
 import ./pushes { LastPush, Push, Scene }
@@ -37,7 +37,7 @@ pub type Expander {
   // These belong to the state that's being expanded.
   pairing: Pairing,
   rests: [Costs; 16] = [[0; 16]; 16],
-  pub readonly outlook: Outlook,
+  outlook: Outlook,
 }
 
 pub fn Expander.new(chart: Chart) -> Expander {
@@ -66,12 +66,12 @@ pub simd fn Expander.run(
       return
     }
 
-    budget = estimate - pushes
-    remaining = @closer_bound(chart, placement, budget) else continue
+    (budget, scene) = (estimate - pushes, Scene(chart.plan, placement))
+    remaining = @closer_bound(chart, placement, scene, budget) else continue
     if remaining > budget {
       @delays.push(Delay { id, pushes, remaining })
     } else {
-      @expand(chart, snares, tree, link, placement, estimate)
+      @expand(chart, snares, tree, link, placement, scene, estimate)
     }
   }
 }
@@ -88,16 +88,17 @@ inline fn Expander.closer_bound(
   edit self,
   chart: Chart,
   placement: Placement,
+  scene: Scene,
   budget: Int,
 ) -> Int? {
   in_pairs = try chart.pairs.bound(chart.plan, chart.areas, placement, @pairing)
   if in_pairs > budget { return in_pairs }
 
   @pairing.find_rests(edit @rests)
-  if budget >= far { return budget }
-  if @outlook.allows(chart, placement, @pairing, @rests, i16(budget)) { return budget }
+  pushes = Budget.of(budget) else return budget
+  if @outlook.allows(chart, placement, scene, @pairing, @rests, pushes) { return budget }
   if budget - @pairing.total >= suspicious_slack
-      and not @outlook.allows(chart, placement, @pairing, @rests, none) {
+      and not @outlook.allows(chart, placement, scene, @pairing, @rests, none) {
     return none
   }
 
@@ -111,10 +112,10 @@ inline fn Expander.expand(
   tree: Tree,
   link: Link,
   placement: Placement,
+  scene: Scene,
   estimate: Int,
 ) {
   plan = chart.plan
-  scene = Scene(plan, placement)
   came_from = plan.cell(tree.nodes[link.parent].spots[link.barrel])
   last: LastPush? = if link.parent == 0 {
     none

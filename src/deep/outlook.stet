@@ -7,8 +7,9 @@
 import masks { Lane16 }
 import ./chart { Chart }
 import ./grid { Grid, Way, opposite }
-import ./pairing { Costs, Pairing, by_mark, far }
+import ./pairing { Costs, Pairing, by_mark, far, max_cost }
 import ./placement { Placement }
+import ./pushes { Scene }
 
 // This is all scratch space. Each array has an item for each barrel.
 pub type Outlook {
@@ -21,6 +22,9 @@ pub type Outlook {
   costs: [Costs; 16],
   trails: [Grid; 16],
   wanted: [Grid; 16],
+
+  // For each way, the cells of the barrels whose trails begin with such a push.
+  openings: [Grid; 4],
 }
 
 pub fn Outlook.new(chart: Chart) -> Outlook {
@@ -30,8 +34,19 @@ pub fn Outlook.new(chart: Chart) -> Outlook {
     costs: [[0; 16]; 16],
     trails: [Grid(); 16],
     wanted: [Grid(); 16],
+    openings: [Grid(); 4],
   }
 }
+
+// Below this, no barrel's cost has been capped.
+pub type Budget = i16 where 0 <= it < max_cost
+
+// How a budget is spent. An upright barrel's pushes to a mark are always odd or always even, so its
+// detours come in twos. `pushes` is what's left for the shortest ways and the lying barrels.
+type Split { pushes: i16, detours: i16 }
+
+// Costs are capped, so with no budget, every trail has to be affordable on top of any pairing.
+const unlimited = Split { pushes: 2 * far, detours: far / 2 }
 
 // Returns false only if no solution has at most `budget` pushes. With no budget, it returns false
 // only if there's no solution at all. The pairing and its rests have to be the placement's.
@@ -39,21 +54,43 @@ pub simd fn Outlook.allows(
   edit self,
   chart: Chart,
   placement: Placement,
+  scene: Scene,
   pairing: Pairing,
   rests: [Costs; 16],
-  budget: i16?,
+  budget: Budget?,
 ) -> Bool {
-  (@pairing, @allowances) = (pairing, rests)
+  var split = if budget is some(pushes) { Split { pushes, detours: 0 } } else { unlimited }
+  while split.pushes >= pairing.total {
+    (@pairing, @allowances) = (pairing, rests)
+    if @settle(chart, placement, scene, split) { return true }
+    if budget is none { break }
+    split = Split { pushes: split.pushes - 2, detours: split.detours + 2 }
+  }
+
+  false
+}
+
+inline fn Outlook.settle(
+  edit self,
+  chart: Chart,
+  placement: Placement,
+  scene: Scene,
+  split: Split,
+) -> Bool {
   loop {
-    open = @share_out(chart, placement, budget)
+    open = @share_out(chart, placement, split)
     @trace_all(chart, placement, open)
+    @pin_stuck_barrels(chart, placement, scene)
 
     var has_changed = false
     for barrel in 0..chart.plan.barrel_count {
       (allowed, known, traced) = (@allowances[barrel], @pairing.costs[barrel], @costs[barrel])
-      costs = by_mark(k => if traced[k] > allowed[k] { far } else { max(known[k], traced[k]) })
+
+      // An upright barrel's detours have been paid for already.
+      charged = if placement.tilt(barrel) == 1 { traced } else { known }
+      costs = by_mark(k => if traced[k] > allowed[k] { far } else { max(known[k], charged[k]) })
       has_changed |= masks.bitmask_x16(k => (allowed[k] >= 0) & (costs[k] != known[k])) != 0
-      if not @pairing.raise(barrel, costs) or @pairing.total > (budget else far) { return false }
+      if not @pairing.raise(barrel, costs) or @pairing.total > split.pushes { return false }
     }
 
     if not has_changed { return true }
@@ -63,14 +100,13 @@ pub simd fn Outlook.allows(
 
 // Turns the rests in `allowances` into allowances. Returns the floor that's in reach past all the
 // barrels that can afford to move.
-inline fn Outlook.share_out(edit self, chart: Chart, placement: Placement, budget: i16?) -> Grid {
-  // Costs are capped, so with no budget, every trail has to be affordable on top of any pairing.
-  total = budget else (2 * far)
+inline fn Outlook.share_out(edit self, chart: Chart, placement: Placement, split: Split) -> Grid {
   var fixed = Grid()
   for barrel in 0..chart.plan.barrel_count {
-    (rests, known) = (@allowances[barrel], @pairing.costs[barrel])
+    (rests, known, tilt) = (@allowances[barrel], @pairing.costs[barrel], placement.tilt(barrel))
+    most = by_mark(k => if tilt == 1 { split.pushes - rests[k] } else { known[k] + split.detours })
     allowed =
-      by_mark(k => if known[k] + rests[k] <= min(total, far - 1) { total - rests[k] } else { -1 })
+      by_mark(k => if known[k] + rests[k] <= min(split.pushes, far - 1) { most[k] } else { -1 })
     @allowances[barrel] = allowed
     is_fixed = masks.bitmask_x16(k => allowed[k] > 0) == 0
     fixed = fixed.union(Grid.only_if(is_fixed, chart.plan.cell(placement.spots[barrel])))
@@ -108,6 +144,30 @@ inline fn Outlook.trace_all(edit self, chart: Chart, placement: Placement, open:
   }
 }
 
+// Frees the barrels in the order in which the keeper could get to them. Any others never move.
+inline fn Outlook.pin_stuck_barrels(edit self, chart: Chart, placement: Placement, scene: Scene) {
+  movers = @openings[0].union(@openings[1]).union(@openings[2]).union(@openings[3])
+  var free = scene.free, reach = scene.reach
+  loop {
+    var freed = Grid()
+    grid.each_way(way => {
+      has_room = reach.shifted(way).intersection(free.shifted(opposite(way)))
+      freed = freed.union(@openings[way].intersection(has_room))
+    })
+
+    if free.has_all(freed) { break }
+    free = free.union(freed)
+    if free.has_all(movers) { return }
+    reach = reach.union(freed).flood(free)
+  }
+
+  for barrel in 0..chart.plan.barrel_count {
+    if free.has(chart.plan.cell(placement.spots[barrel])) { continue }
+    costs = @costs[barrel]
+    @costs[barrel] = by_mark(k => if costs[k] == 0 { 0 } else { far })
+  }
+}
+
 // Searches breadth first for where one barrel can go.
 inline fn Outlook.trace(
   edit self,
@@ -119,7 +179,8 @@ inline fn Outlook.trace(
 ) {
   (tilt, allowed) = (placement.tilt(barrel), @allowances[barrel])
   marks = masks.bitmask_x16(k => allowed[k] > 0)
-  var front = Grid.only(chart.plan.cell(placement.spots[barrel]))
+  start = chart.plan.cell(placement.spots[barrel])
+  var front = Grid.only(start)
   var trail = Grid(), wanted = Grid(), costs = [far; 16], pushes: i16 = 0
   while not front.is_empty() {
     trail = trail.union(front)
@@ -139,14 +200,17 @@ inline fn Outlook.trace(
     if affordable.is_empty() { break }
     var next = Grid()
     grid.each_way(way => {
-      moved = front.intersection(open.shifted(way)).shifted(way).intersection(open)
-      if tilt == 0 {
-        next = next.union(moved)
-      } else {
-        ends = moved.slid(way, open).intersection(chart.distances.stops[way])
+      var ends = front.intersection(open.shifted(way)).shifted(way).intersection(open)
+      if tilt == 1 {
+        ends = ends.slid(way, open).intersection(chart.distances.stops[way])
         unstopped = ends.intersection(open.without(backstops).shifted(opposite(way)))
-        next = next.union(ends.without(unstopped))
+        ends = ends.without(unstopped)
         wanted = wanted.union(unstopped.intersection(affordable).shifted(way))
+      }
+
+      next = next.union(ends)
+      if pushes == 1 {
+        @openings[way] = @openings[way].union(Grid.only_if(ends.has_any(affordable), start))
       }
     })
 
@@ -154,5 +218,5 @@ inline fn Outlook.trace(
   }
 
   (@trails[barrel], @wanted[barrel]) = (trail, wanted)
-  @costs[barrel] = by_mark(k => if costs[k] == far { far } else { min(costs[k], pairing.max_cost) })
+  @costs[barrel] = by_mark(k => if costs[k] == far { far } else { min(costs[k], max_cost) })
 }

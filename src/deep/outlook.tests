@@ -8,12 +8,12 @@ fn chart_of(drawing: Str) -> Chart {
   Chart.of(plan, Placement.of(plan, level.start)) else panic("it has no chart")
 }
 
-fn is_allowed(chart: Chart, drawing: Str, budget: i16?) -> Bool {
+fn is_allowed(chart: Chart, drawing: Str, budget: Budget?) -> Bool {
   placement = Placement.of(chart.plan, level_of(drawing).start)
   paired = chart.distances.pair_up(chart.plan, placement) else panic("it has no pairing")
   var outlook = Outlook(chart), rests = [[i16(0); 16]; 16]
   paired.find_rests(edit rests)
-  outlook.allows(chart, placement, paired, rests, budget)
+  outlook.allows(chart, placement, Scene(chart.plan, placement), paired, rests, budget)
 }
 
 test "the budget has to cover fetching a backstop" {
@@ -39,6 +39,20 @@ test "no budget is enough if no barrel can get to where a backstop is needed" {
     #########
     """
   expect not is_allowed(chart_of(drawing), drawing, none)
+}
+
+test "barrels that are in each other's way can't all take their shortest trails" {
+  drawing = """
+    ##########
+    #        #
+    #        #
+    #@ $$ .. #
+    #        #
+    #        #
+    ##########
+    """
+  chart = chart_of(drawing)
+  expect not is_allowed(chart, drawing, 7) and is_allowed(chart, drawing, 8)
 }
 
 test "every position is allowed the pushes that the model needs, or more" (seed: u64) {
