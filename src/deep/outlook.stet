@@ -118,6 +118,7 @@ inline fn Outlook.share_out(edit self, chart: Chart, placement: Placement, split
 // Grows the trails from where the barrels are, so that two can't each be the other's only way out.
 inline fn Outlook.trace_all(edit self, chart: Chart, placement: Placement, open: Grid) {
   count = chart.plan.barrel_count
+  @openings = [Grid(); 4]
   var on_a_trail = Grid(), on_two_trails = Grid()
   for barrel in 0..count {
     @trails[barrel] = Grid.only(chart.plan.cell(placement.spots[barrel]))

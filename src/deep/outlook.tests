@@ -13,7 +13,11 @@ fn is_allowed(chart: Chart, drawing: Str, budget: Budget?) -> Bool {
   paired = chart.distances.pair_up(chart.plan, placement) else panic("it has no pairing")
   var outlook = Outlook(chart), rests = [[i16(0); 16]; 16]
   paired.find_rests(edit rests)
-  outlook.allows(chart, placement, Scene(chart.plan, placement), paired, rests, budget)
+
+  // Nothing from an earlier call may change the answer.
+  scene = Scene(chart.plan, placement)
+  _ = outlook.allows(chart, placement, scene, paired, rests, none)
+  outlook.allows(chart, placement, scene, paired, rests, budget)
 }
 
 test "the budget has to cover fetching a backstop" {
