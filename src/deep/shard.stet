@@ -10,6 +10,7 @@ pub const shard_count = 16
 const empty: u32 = 0
 const initial_slots = 32
 const prefetch_distance = 16
+const large_batch = 32
 
 pub inline fn shard_of(hash: u64) -> Int { Int((hash >> 32) % shard_count) }
 
@@ -114,21 +115,34 @@ pub inline fn Shard.schedule(edit self, id: u32, pushes: Int, remaining: Int) {
   layer[remaining].push(id)
 }
 
-// Fills `due` with up to `count` states of the current estimate, nearest to being solved first.
+// Fills `due` with about `count` states of the current estimate. In a small batch, they're the
+// nearest to being solved. A larger one means that those have led nowhere for a while, perhaps
+// after an early mistake, so half of it comes from every distance.
 pub fn Shard.choose_due(edit self, tree: Tree, count: Int) {
   @due.clear()
-  edit layer = @layers.get(0) else return
-  for remaining, edit bucket in layer {
-    while @due.size < count and not bucket.is_empty() {
-      kept = max(bucket.size - (count - @due.size), 0)
-      for id in bucket[kept..] { tree.nodes.prefetch(@links[id].parent) }
-      for id in bucket[kept..] {
-        // A state is scheduled again when it's reached sooner, and its old entry is left behind.
-        if tree.pushes(@links[id]) + remaining == @estimate { @due.push(id) }
-      }
-
-      bucket.truncate(kept)
+  if @layers.is_empty() { return }
+  distances = @layers[0].count(bucket => not bucket.is_empty())
+  if count >= large_batch and distances > 0 {
+    for remaining in 0..@layers[0].size {
+      @take_due(tree, remaining, @due.size + count.ceil_div(2 * distances))
     }
+  }
+
+  for remaining in 0..@layers[0].size { @take_due(tree, remaining, count) }
+}
+
+// Moves the newest states from a bucket, until `due` has `count` of them.
+inline fn Shard.take_due(edit self, tree: Tree, remaining: Int, count: Int) {
+  edit bucket = @layers[0][remaining]
+  while @due.size < count and not bucket.is_empty() {
+    kept = max(bucket.size - (count - @due.size), 0)
+    for id in bucket[kept..] { tree.nodes.prefetch(@links[id].parent) }
+    for id in bucket[kept..] {
+      // A state is scheduled again when it's reached sooner, and its old entry is left behind.
+      if tree.pushes(@links[id]) + remaining == @estimate { @due.push(id) }
+    }
+
+    bucket.truncate(kept)
   }
 }
 

@@ -29,8 +29,9 @@ test "each state is stored once, and comes due once, by its shortest route" (see
   }
 
   expect shard.links.size == fewest.size
+  batch = each(7, large_batch)
   while not shard.is_exhausted() {
-    shard.choose_due(tree, 7)
+    shard.choose_due(tree, batch)
     if shard.due.is_empty() { shard.raise_estimate() }
     for id in shard.due {
       expect fewest.swap_remove(key_of(tree, shard.links[id])) == shard.estimate - 2
@@ -39,4 +40,20 @@ test "each state is stored once, and comes due once, by its shortest route" (see
 
   expect fewest.is_empty()
   for a in shard.links { expect shard.links.count(b => tree.is_same_state(a, b)) == 1 }
+}
+
+test "only a large batch has states that are far from being solved" {
+  var tree = Tree(2), shard = Shard()
+  tree.extend([Node { spots: [255; 16], lying: 0, parent: 0, pushes: 0 }])
+  tree.extend([Node { spots: [255; 16], lying: 0, parent: 0, pushes: 1 }])
+  for to in 0..100 {
+    link = Link { parent: u32(to % 2), barrel: 0, to: u8(to), keeper: 254 }
+    offer = Offer { link, hash: u32.wrap(tree.hash(link)), remaining: 1 - link.parent }
+    expect shard.accept(tree, [offer], 0, 100)
+  }
+
+  shard.raise_estimate()
+  batch = each(large_batch - 1, large_batch)
+  shard.choose_due(tree, batch)
+  expect shard.due.any(id => shard.links[id].parent == 0) == (batch == large_batch)
 }
