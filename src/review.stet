@@ -17,10 +17,20 @@ pub fn review_line(cellar: Cellar, start: Position, moves: [Move], limits: Limit
   var analysis = solver.analyze(cellar, end.position, limits)
   if analysis.verdict is not :hopeless(_) { return Review { stage: end, analysis } }
 
-  // No push can save a hopeless position, so a binary search finds the first.
+  // No push can save a hopeless position, so the hopeless stages are the last ones. Skip back over
+  // those that show it at a glance.
   var low = 0, high = stages.size - 1, before: (Stage, Verdict)? = none
+  while high > 0 {
+    glance = solver.analyze(cellar, stages[high - 1].position, Limits { ..limits, states: 1 })
+    if glance.verdict is not :hopeless(_) { break }
+    (high, analysis) = (high - 1, glance)
+  }
+
+  // The fatal push is usually close, and earlier stages take longer, so the strides start small.
+  glanced = high
   while low < high {
-    middle = (low + high) / 2
+    stride = max((glanced - high) / 2, 1)
+    middle = max((low + high) / 2, high - stride)
     probe = solver.analyze(cellar, stages[middle].position, limits)
     if probe.verdict is :hopeless(_) {
       (high, analysis) = (middle, probe)
