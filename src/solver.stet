@@ -86,7 +86,7 @@ fn analyze_on<n>(board: Board<n>, cellar: Cellar, start: Position, limits: Limit
     if DeepSearch.of(plan, Placement.of(plan, start), limit) is some(deep) {
       search_deeply(edit analysis, edit tallies, edit search, deep, cellar, start)
     } else {
-      analysis.verdict = :hopeless(:unpairable)
+      analysis.verdict = :hopeless(:exhausted)
     }
   }
 

@@ -11,6 +11,7 @@ import ./plan { Plan }
 import ./pushes { Scene }
 import ./shard { Offer, Shard, shard_count, shard_of }
 import ./snares { Snares }
+import ./subgame
 import ./tree { Link, Tree }
 
 // How many states a shard expands in a round. Few make a quick dive to a solution, and many keep
@@ -19,12 +20,19 @@ const min_batch = 2
 const max_batch = 512
 const nodes_per_batch_item = 512
 
+// A long search may mean that the start is hopeless. At this many states, and each time that
+// they've grown by this factor, it's tested with smaller games.
+const first_doubt = 16_000
+const doubt_growth = 8
+
 pub type Ending = found(Link) | exhausted | over_limit
 
 pub type DeepSearch {
   pub readonly chart: Chart,
   pub readonly tree: Tree,
+  start: Placement,
   limit: Int,
+  next_doubt: Int = first_doubt,
   shards: List<Shard>,
   pub readonly expanders: List<Expander>,
   pub snares: Snares = Snares(),
@@ -43,7 +51,7 @@ pub fn DeepSearch.of(plan: Plan, start: Placement, limit: Int) -> DeepSearch? {
   offer = Offer { link, hash: u32.wrap(tree.hash(link)), remaining: u32(pairing.total) }
   _ = shards[shard_of(tree.hash(link))].accept(tree, [offer], 0, 1)
   expanders = List.filled_by(shard_count, _ => Expander(chart))
-  DeepSearch { chart, tree, limit, shards, expanders }
+  DeepSearch { chart, tree, start, limit, shards, expanders }
 }
 
 pub fn DeepSearch.state_count(self) -> Int { @shards.sum(shard => shard.links.size) }
@@ -55,6 +63,11 @@ pub fn DeepSearch.path_to(self, link: Link) -> List<Position> {
 
 // Plays one round. Returns none if the search goes on.
 pub fn DeepSearch.advance(edit self) -> Ending? {
+  if @state_count() >= @next_doubt {
+    if subgame.is_refuted(@chart, @start, @next_doubt) { return :exhausted }
+    @next_doubt *= doubt_growth
+  }
+
   batch = (@tree.nodes.size / nodes_per_batch_item).clamp(min_batch, max_batch)
   while @shards.all(shard => shard.due.is_empty()) {
     for edit shard in @shards { shard.choose_due(@tree, batch) }

@@ -9,6 +9,7 @@ import ./chart { Chart }
 import ./grid { Grid, Way, opposite }
 import ./pairing { Costs, Pairing, by_mark, far, max_cost }
 import ./placement { Placement }
+import ./plan { Plan }
 import ./pushes { Scene }
 
 // This is all scratch space. Each array has an item for each barrel.
@@ -36,6 +37,24 @@ pub fn Outlook.new(chart: Chart) -> Outlook {
     wanted: [Grid(); 16],
     openings: [Grid(); 4],
   }
+}
+
+// All that each barrel might do in any solution: the cells that it visits, and the marks that it
+// ends on, which are those whose cost isn't `far`.
+pub data Prospects { placement: Placement, trails: [Grid; 16], costs: [Costs; 16] }
+
+// Returns none if the placement turns out to be hopeless.
+pub fn Prospects.of(chart: Chart, placement: Placement) -> Prospects? {
+  pairing = try chart.distances.pair_up(chart.plan, placement)
+  var outlook = Outlook(chart), rests = [[i16(0); 16]; 16]
+  pairing.find_rests(edit rests)
+  scene = Scene(chart.plan, placement)
+  if not outlook.allows(chart, placement, scene, pairing, rests, none) { return none }
+  Prospects { placement, trails: outlook.trails, costs: outlook.pairing.costs }
+}
+
+pub fn Prospects.is_fixed(self, plan: Plan, barrel: Lane16) -> Bool {
+  @trails[barrel] == Grid.only(plan.cell(@placement.spots[barrel]))
 }
 
 // Below this, no barrel's cost has been capped.

@@ -159,3 +159,23 @@ pub inline fn Pairs.bound(
 
   total
 }
+
+// Returns whether two of the first `count` barrels can never be cleared.
+pub inline fn Pairs.has_hopeless_pair(
+  self,
+  plan: Plan,
+  areas: Areas,
+  placement: Placement,
+  count: Int,
+) -> Bool {
+  for a in 0..count {
+    ours = piece(placement.spots[a], placement.tilt(a))
+    for b in 0..a {
+      theirs = piece(placement.spots[b], placement.tilt(b))
+      if not @clashes[ours][theirs] { continue }
+      if @costs[game(areas, ours, theirs, plan.cell(placement.keeper))] == hopeless { return true }
+    }
+  }
+
+  false
+}

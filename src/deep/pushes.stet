@@ -12,25 +12,37 @@ pub inline fn Push.between(tilt: Tilt, from: Cell, to: Cell) -> Push {
 }
 
 // A placement as bitboards.
-pub data Scene { barrels: Grid, lying: Grid, free: Grid, reach: Grid, chokepoints: Grid }
+pub data Scene {
+  count: Int,
+  barrels: Grid,
+  lying: Grid,
+  free: Grid,
+  reach: Grid,
+  chokepoints: Grid,
+}
 
 pub inline fn Scene.new(plan: Plan, placement: Placement) -> Scene {
+  Scene.with_some(plan, plan.floor, placement, plan.barrel_count)
+}
+
+// Has only the first `count` barrels, on part of the floor.
+pub inline fn Scene.with_some(plan: Plan, floor: Grid, placement: Placement, count: Int) -> Scene {
   var barrels = Grid(), lying = Grid()
-  for barrel in 0..plan.barrel_count {
+  for barrel in 0..count {
     cell = plan.cell(placement.spots[barrel])
     barrels.add(cell)
     lying = lying.union(Grid.only_if(placement.tilt(barrel) == 1, cell))
   }
 
-  free = plan.floor.without(barrels)
+  free = floor.without(barrels)
   reach = Grid.only(plan.cell(placement.keeper)).flood(free)
-  Scene { barrels, lying, free, reach, chokepoints: reach.chokepoints() }
+  Scene { count, barrels, lying, free, reach, chokepoints: reach.chokepoints() }
 }
 
 // Visits every push, with the number of the barrel that it moves.
 pub inline fn Scene.each_push(self, plan: Plan, placement: Placement, visit: fn(Lane16, Push)) {
   var cells = [u32(511); 16]
-  for barrel in 0..plan.barrel_count { cells[barrel] = u32(plan.cell(placement.spots[barrel])) }
+  for barrel in 0..@count { cells[barrel] = u32(plan.cell(placement.spots[barrel])) }
   var pending = @movable(cells, 0) | @movable(cells, 1) | @movable(cells, 2) | @movable(cells, 3)
   while pending != 0 {
     (way, barrel) = (pending.trailing_zeros() >> 4, pending.trailing_zeros() & 15)

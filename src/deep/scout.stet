@@ -17,6 +17,9 @@ pub fn explore<n>(edit deep: DeepSearch, edit plain: Search<n>) -> (Ending, List
 
     sightings.grow_to(plain.book.patterns.size, Sighting {})
     ending = deep.advance()
+
+    // No round was played, so the expanders have nothing new.
+    if ending == :exhausted { return (:exhausted, sightings) }
     for expander in deep.expanders {
       for (number, encounter) in expander.caught { record(edit sightings, number, encounter) }
       for suspect in expander.suspects {
