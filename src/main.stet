@@ -1,6 +1,7 @@
 // The cellar command. Only this module reads or prints.
 import cli
 import io
+import parallel
 import system
 import ./levels { Level }
 import ./notation
@@ -8,6 +9,10 @@ import ./report
 import ./review
 import ./search { StateLimit }
 import ./solver { Analysis, Limits, Verdict }
+
+// This many levels are begun side by side. The hard ones are then finished in turn, so that only
+// one large search is in memory at a time.
+const batch_size = 64
 
 // Solves barrel cellar levels, and shows where they become hopeless.
 data Options {
@@ -73,14 +78,19 @@ fn analyze_each(
   details: fn(Level, Analysis) -> Text?,
 ) -> u8 {
   var code: u8 = 0
-  for i, (number, level) in chosen {
-    if i > 0 { print("") }
-    print(report.heading(number, level))
+  var is_first = true
+  for batch in chosen.chunks(batch_size) {
+    jobs = parallel.map(batch, ((_, level)) => solver.begin(level.cellar, level.start, limits))
+    for i, job in take jobs {
+      (number, level) = batch[i]
+      if not replace(edit is_first, false) { print("") }
+      print(report.heading(number, level))
 
-    analysis = solver.analyze(level.cellar, level.start, limits)
-    print(report.verdict(level.cellar, level.start, analysis))
-    if details(level, analysis) is some(text) { print("\n{text}") }
-    code = max(code, exit_code(analysis.verdict))
+      analysis = solver.finish(job, level.cellar, level.start)
+      print(report.verdict(level.cellar, level.start, analysis))
+      if details(level, analysis) is some(text) { print("\n{text}") }
+      code = max(code, exit_code(analysis.verdict))
+    }
   }
 
   code

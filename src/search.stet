@@ -80,14 +80,21 @@ pub fn Search.states_fitting<n>(self, bytes: Size) -> Int {
 }
 
 pub fn Search.run<n>(edit self, limit: StateLimit) -> Ending {
-  while @frontier.pop() is some(entry) {
+  @run_until(limit, limit) else panic("the search passed its limit")
+}
+
+// Returns none once it has more than `pause` states, and can then be run again.
+pub fn Search.run_until<n>(edit self, pause: Int, limit: StateLimit) -> Ending? {
+  while @states.size <= pause {
+    entry = @frontier.pop() else return :exhausted
+
     // A state gets another entry when a shorter route is found, and its old one is left behind.
     if @states.route(entry.id).pushes < entry.pushes { continue }
     if entry.remaining == 0 { return :found(entry.id) }
     if not @expand(entry, limit) { return :over_limit }
   }
 
-  :exhausted
+  none
 }
 
 // For another search of this level: returns the number of a pattern that a push to the square has

@@ -2,9 +2,10 @@
 import ./board { Board, Layout, State }
 import ./deadlock { Pattern }
 import ./deep/deep_search { DeepSearch }
+import ./deep/expander { Encounter }
 import ./deep/placement { Placement }
 import ./deep/plan { Plan }
-import ./deep/scout
+import ./deep/scout { Scout }
 import ./rules { Cellar, Kind, Move, Point, Position }
 import ./search { Search, Sighting, StateLimit }
 import ./walking
@@ -30,6 +31,9 @@ pub data Limits {
   // A level that the plain search hasn't settled at this many states goes to the deep one, if it
   // fits. They take about as long as the deep search does to set up.
   handover: StateLimit = 4000,
+
+  // `begin` pauses at this many, which are enough for one search to keep all the cores busy.
+  pause: StateLimit = 50_000,
 }
 
 pub data Analysis {
@@ -46,12 +50,40 @@ pub data Analysis {
 pub fn analyze(cellar: Cellar, start: Position, limits: Limits) -> Analysis {
   claim if result.verdict is :solved(moves) { rules.is_solution(cellar, start, moves) }
 
-  analysis = match Layout(cellar).size.ceil_div(64) {
-    1 => analyze_on(Board<1>(cellar), cellar, start, limits)
-    2 => analyze_on(Board<2>(cellar), cellar, start, limits)
-    3..=4 => analyze_on(Board<4>(cellar), cellar, start, limits)
-    5..=12 => analyze_on(Board<12>(cellar), cellar, start, limits)
-    else => analyze_on(Board<64>(cellar), cellar, start, limits)
+  finish(begin(cellar, start, limits), cellar, start)
+}
+
+// An analysis that's done, or else paused on a bitboard of one of these sizes.
+pub type Job =
+  | done(Analysis)
+  | tiny(Box<Inquiry<1>>)
+  | small(Box<Inquiry<2>>)
+  | medium(Box<Inquiry<4>>)
+  | large(Box<Inquiry<12>>)
+  | huge(Box<Inquiry<64>>)
+
+// Does the start of `analyze`, in little time and memory. For most levels, that's all of it.
+pub fn begin(cellar: Cellar, start: Position, limits: Limits) -> Job {
+  match Layout(cellar).size.ceil_div(64) {
+    1 => begin_on(Board<1>(cellar), cellar, start, limits, (take paused) => :tiny(paused))
+    2 => begin_on(Board<2>(cellar), cellar, start, limits, (take paused) => :small(paused))
+    3..=4 => begin_on(Board<4>(cellar), cellar, start, limits, (take paused) => :medium(paused))
+    5..=12 => begin_on(Board<12>(cellar), cellar, start, limits, (take paused) => :large(paused))
+    else => begin_on(Board<64>(cellar), cellar, start, limits, (take paused) => :huge(paused))
+  }
+}
+
+// Does the rest. The cellar and the position have to be those that the job began with.
+pub fn finish(take job: Job, cellar: Cellar, start: Position) -> Analysis {
+  claim if result.verdict is :solved(moves) { rules.is_solution(cellar, start, moves) }
+
+  analysis = match take job {
+    :done(done) => done
+    :tiny(paused) => resume(paused, cellar, start)
+    :small(paused) => resume(paused, cellar, start)
+    :medium(paused) => resume(paused, cellar, start)
+    :large(paused) => resume(paused, cellar, start)
+    :huge(paused) => resume(paused, cellar, start)
   }
 
   if analysis.verdict is :solved(moves) and not rules.is_solution(cellar, start, moves) {
@@ -61,82 +93,97 @@ pub fn analyze(cellar: Cellar, start: Position, limits: Limits) -> Analysis {
   analysis
 }
 
-fn analyze_on<n>(board: Board<n>, cellar: Cellar, start: Position, limits: Limits) -> Analysis {
-  var search = Search.new(board, board.state(start))
-  limit = limits.states else search.states_fitting(default_bytes)
-  deep_plan: Plan? = if limit > limits.handover { Plan.of(cellar) } else { none }
-  verdict: Verdict = match search.run(if deep_plan is none { limit } else { limits.handover }) {
-    :found(id) =>
-      :solved(walking.moves_through(cellar, start, positions_after(board, search.path_to(id))))
-    :exhausted => :hopeless(reason(search))
-    :over_limit => :undecided
-  }
+// The plain search goes first, and keeps the patterns even after the deep one has taken over.
+pub type Inquiry<n> { plain: Search<n>, scout: Scout? = none, limit: StateLimit, traps: Size }
 
-  var analysis = Analysis {
-    verdict,
-    state_count: search.state_count(),
-    dead_squares: board.points(board.floor.without(search.bound.live)),
-    trap_count: 0,
-    traps: [],
-  }
-
-  var tallies =
-    search.sightings.map(sighting => Tally { count: sighting.count, pushes: sighting.pushes })
-  if analysis.verdict is :undecided and deep_plan is some(plan) {
-    if DeepSearch.of(plan, Placement.of(plan, start), limit) is some(deep) {
-      search_deeply(edit analysis, edit tallies, edit search, deep, cellar, start)
-    } else {
-      analysis.verdict = :hopeless(:exhausted)
+fn begin_on<n>(
+  board: Board<n>,
+  cellar: Cellar,
+  start: Position,
+  limits: Limits,
+  pause: fn(take Box<Inquiry<n>>) -> Job,
+) -> Job {
+  plain = Search.new(board, board.state(start))
+  limit = limits.states else plain.states_fitting(default_bytes)
+  var inquiry = Inquiry { plain, limit, traps: limits.traps }
+  var verdict = inquiry.run(cellar, start, limits.handover)
+  if verdict is none and Plan.of(cellar) is some(plan) {
+    match DeepSearch.of(plan, Placement.of(plan, start), limit) {
+      some(deep) => inquiry.scout = Scout(deep)
+      none => verdict = :hopeless(:exhausted)
     }
   }
 
-  var numbers = List.filled_by(tallies.size, number => number)
-  numbers.sort_by(number => (tallies[number].pushes, -tallies[number].count))
-  analysis.trap_count = tallies.size
-  analysis.traps = numbers.first_items(limits.traps)
-    .map(number => describe_trap(search, cellar, start, number, tallies[number]))
-  analysis
+  found = verdict else inquiry.run(cellar, start, limits.pause) else return pause(Box.of(inquiry))
+  :done(inquiry.analysis(cellar, start, found))
+}
+
+fn resume<n>(take inquiry: Box<Inquiry<n>>, cellar: Cellar, start: Position) -> Analysis {
+  verdict = inquiry.run(cellar, start, Int.max_value()) else panic("the search paused again")
+  inquiry.analysis(cellar, start, verdict)
+}
+
+// Returns none if it has paused, which it does once it has more than `pause` states.
+fn Inquiry.run<n>(edit self, cellar: Cellar, start: Position, pause: Int) -> Verdict? {
+  path = if edit @scout is some(scout) {
+    match try scout.explore(edit @plain, pause) {
+      :found(link) => scout.deep.path_to(link)
+      :exhausted => return :hopeless(:exhausted)
+      :over_limit => return :undecided
+    }
+  } else {
+    match try @plain.run_until(pause, @limit) {
+      :found(id) => positions_after(@plain.board, @plain.path_to(id))
+      :exhausted => return :hopeless(reason(@plain))
+      :over_limit => return :undecided
+    }
+  }
+
+  :solved(walking.moves_through(cellar, start, path))
 }
 
 // How often the searches ran into a pattern, and the fewest pushes before one did. If the deep
-// search was the sooner, this has its way in.
-type Tally { count: Int, pushes: Int, deep_path: List<Position>? = none }
+// search was the sooner, this has its encounter.
+type Tally { number: Int, count: Int = 0, pushes: Int = Int.max_value(), deep: Encounter? = none }
 
-fn search_deeply<n>(
-  edit analysis: Analysis,
-  edit tallies: List<Tally>,
-  edit search: Search<n>,
-  take deep: DeepSearch,
-  cellar: Cellar,
-  start: Position,
-) {
-  (ending, sightings) = scout.explore(edit deep, edit search)
-  analysis.state_count = deep.state_count()
-  analysis.verdict = match ending {
-    :found(link) => :solved(walking.moves_through(cellar, start, deep.path_to(link)))
-    :exhausted => :hopeless(:exhausted)
-    :over_limit => :undecided
+fn Inquiry.tally<n>(self, number: Int) -> Tally {
+  var tally = Tally { number }
+  if @plain.sightings.get(number) is some(sighting) {
+    (tally.count, tally.pushes) = (sighting.count, sighting.pushes)
   }
 
-  tallies.grow_to(sightings.size, Tally { count: 0, pushes: Int.max_value() })
-  for number, edit tally in tallies {
-    tally.count += sightings[number].count
-    if sightings[number].soonest is some(soonest) and soonest.pushes < tally.pushes {
-      (tally.pushes, tally.deep_path) = (soonest.pushes, scout.way_in(deep, soonest))
+  if @scout is some(scout) and scout.sightings.get(number) is some(sighting) {
+    tally.count += sighting.count
+    if sighting.soonest is some(soonest) and soonest.pushes < tally.pushes {
+      (tally.pushes, tally.deep) = (soonest.pushes, soonest)
     }
+  }
+
+  tally
+}
+
+fn Inquiry.analysis<n>(self, cellar: Cellar, start: Position, take verdict: Verdict) -> Analysis {
+  var tallies = List.filled_by(@plain.book.patterns.size, number => @tally(number))
+  tallies.retain(tally => tally.count > 0)
+  tallies.sort_by(tally => (tally.pushes, -tally.count))
+  Analysis {
+    verdict,
+    state_count: @scout?.deep.state_count() else @plain.state_count(),
+    dead_squares: @plain.board.points(@plain.board.floor.without(@plain.bound.live)),
+    trap_count: tallies.size,
+    traps: tallies.first_items(@traps).map(tally => @trap(cellar, start, tally)),
   }
 }
 
-fn describe_trap<n>(
-  search: Search<n>,
-  cellar: Cellar,
-  start: Position,
-  number: Int,
-  tally: Tally,
-) -> Trap {
-  path = tally.deep_path else way_in(search, search.sightings[number])
+fn Inquiry.trap<n>(self, cellar: Cellar, start: Position, tally: Tally) -> Trap {
+  path = if @scout is some(scout) and tally.deep is some(encounter) {
+    scout.way_in(encounter)
+  } else {
+    way_in(@plain, @plain.sightings[tally.number])
+  }
+
   Trap {
-    deadlock: deadlock_of(search.board, search.book.patterns[number]),
+    deadlock: deadlock_of(@plain.board, @plain.book.patterns[tally.number]),
     times_met: tally.count,
     way_in: walking.moves_through(cellar, start, path),
     position: path[path.size - 1],

@@ -65,3 +65,11 @@ test "the way into each trap is legal, and ends in a position that the model can
     expect model.fewest_pushes(levels.draw(level.cellar, position).join("\n")) is none
   }
 }
+
+test "a pause changes nothing" (seed: u64, handover: u8, pause: u8, limit: u8) {
+  (width, height) = each((5, 5), (9, 8), (40, 4))
+  level = level_of(model.with_a_mark_moved(model.solvable_level(seed, width, height, 4), seed))
+  limits = Limits { states: 2 * Int(limit) + 1, traps: 3, handover: Int(handover) / 8 + 1 }
+  expect analyze(level.cellar, level.start, Limits { ..limits, pause: Int(pause) + 1 })
+    == analyze(level.cellar, level.start, limits)
+}

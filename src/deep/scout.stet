@@ -7,31 +7,35 @@ import ./expander { Encounter }
 // How often the deep search ran into a pattern, and the soonest time that it did.
 pub data Sighting { count: Int = 0, soonest: Encounter? = none }
 
-// The plain search keeps the patterns, and there's a sighting for each of them.
-pub fn explore<n>(edit deep: DeepSearch, edit plain: Search<n>) -> (Ending, List<Sighting>) {
-  var sightings = List<Sighting>()
-  loop {
-    for pattern in plain.book.patterns[deep.snares.count()..] {
-      deep.snares.add(deep.chart.plan, plain.board.layout, pattern)
+// A sighting has the number of its pattern, which the plain search keeps.
+pub type Scout { pub readonly deep: DeepSearch, pub readonly sightings: List<Sighting> = [] }
+
+pub fn Scout.new(take deep: DeepSearch) -> Scout { Scout { deep } }
+
+// Returns none once it has more than `pause` states, and can then be called again.
+pub fn Scout.explore<n>(edit self, edit plain: Search<n>, pause: Int) -> Ending? {
+  while @deep.state_count() <= pause {
+    for pattern in plain.book.patterns[@deep.snares.count()..] {
+      @deep.snares.add(@deep.chart.plan, plain.board.layout, pattern)
     }
 
-    sightings.grow_to(plain.book.patterns.size, Sighting {})
-    ending = deep.advance()
-
-    // No round was played, so the expanders have nothing new.
-    if ending == :exhausted { return (:exhausted, sightings) }
-    for expander in deep.expanders {
-      for (number, encounter) in expander.caught { record(edit sightings, number, encounter) }
+    // An exhausted search has played no round, so the expanders have nothing new.
+    ending = @deep.advance()
+    if ending == :exhausted { return ending }
+    for expander in @deep.expanders {
+      for (number, encounter) in expander.caught { record(edit @sightings, number, encounter) }
       for suspect in expander.suspects {
-        state = plain.board.state(position_after(deep, suspect))
-        moved = deep.chart.plan.points[deep.chart.plan.spot(suspect.push.to)]
+        state = plain.board.state(position_after(@deep, suspect))
+        moved = @deep.chart.plan.points[@deep.chart.plan.spot(suspect.push.to)]
         number = plain.examine(state, plain.board.layout.square(moved)) else continue
-        record(edit sightings, number, suspect)
+        record(edit @sightings, number, suspect)
       }
     }
 
-    if ending is some(end) { return (end, sightings) }
+    if ending is not none { return ending }
   }
+
+  none
 }
 
 fn record(edit sightings: List<Sighting>, number: Int, encounter: Encounter) {
@@ -51,6 +55,6 @@ fn position_after(deep: DeepSearch, encounter: Encounter) -> Position {
 }
 
 // Returns the position after each push from the start, up to and including the encounter's.
-pub fn way_in(deep: DeepSearch, encounter: Encounter) -> List<Position> {
-  deep.path_to(encounter.before) + [position_after(deep, encounter)]
+pub fn Scout.way_in(self, encounter: Encounter) -> List<Position> {
+  @deep.path_to(encounter.before) + [position_after(@deep, encounter)]
 }
