@@ -12,7 +12,7 @@ const max_barrels = 5
 const head_start = 100_000
 const requests_per_effort = 2
 
-const acquittal_slots = 1 << 18
+const acquittal_slots = 1 << 15
 
 // Patterns are numbered from 0, in the order in which they were learned.
 pub type PatternBook<n> {

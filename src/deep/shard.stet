@@ -83,8 +83,8 @@ inline fn Shard.fill(edit self, slot: Int, id: Int, hash: u32) {
 }
 
 fn Shard.grow(edit self, tree: Tree) {
-  // Up to the size that the default limit needs, a larger step saves rebuilding.
-  slot_count = @slots.size * (if @slots.size < 1 << 21 { 4 } else { 2 })
+  // While the table is small, a larger step saves rebuilding and wastes little.
+  slot_count = @slots.size * (if @slots.size < 1 << 13 { 4 } else { 2 })
   @slots = []
   @slots = List.filled(slot_count, empty)
   var hashes = [u32(0); prefetch_distance]
