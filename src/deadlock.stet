@@ -25,14 +25,18 @@ pub type Prover<n> {
   // How many states all of its proofs have visited.
   pub readonly effort: Int,
 
-  // Scratch space for one game.
-  seen: Set<State<n>>,
-  pending: Deque<State<n>>,
+  // Scratch space for one game. `seen` has where the keeper has been with each arrangement.
+  seen: Map<Barrels<n>, Squares<n>>,
+  expanded: List<Barrels<n>> = [],
+  pending: Deque<Turn> = Deque(),
 }
+
+// A push from one of the expanded arrangements. With no `to`, the barrel is cleared.
+type Turn { before: u32, from: u16, to: u16? }
 
 // `live` has to include every square from which a barrel could get to a mark.
 pub fn Prover.new<n>(board: Board<n>, live: Squares<n>) -> Prover<n> {
-  Prover { board, live, effort: 0, seen: Set<State<n>>(), pending: Deque<State<n>>() }
+  Prover { board, live, effort: 0, seen: Map<Barrels<n>, Squares<n>>() }
 }
 
 // If the suspect's barrels can never be cleared, returns a pattern of those that the proof needs.
@@ -61,32 +65,41 @@ pub fn Prover.find_pattern<n>(edit self, suspect: State<n>) -> Pattern<n>? {
 // Returns whether the easier game can be won, with every barrel on a mark or out of the zone.
 fn Prover.can_clear<n>(edit self, zone: Squares<n>, start: State<n>) -> Bool {
   @seen.clear()
+  @expanded.clear()
   @pending.clear()
-  @pending.push_back(start)
-  while @pending.pop_front() is some(state) {
+  var state = start
+  loop {
     @effort += 1
     if @board.marks.has_all(state.barrels.all()) { return true }
-    reach = @board.reach(state)
-    normalized = State { ..state, keeper: reach.lowest() }
-    if @seen.has(normalized) { continue }
-    @seen.add(normalized)
+    edit visited = @seen.get_or_insert(state.barrels, Squares<n>())
+    if not visited.has(state.keeper) {
+      reach = @board.reach(state)
+      visited = visited.union(reach)
+      @expand(zone, state.barrels, reach)
+    }
 
-    @board.each_push(state.barrels, reach, push => {
-      var to = push.from
-      while to != push.to {
-        to += push.step
-        if not @live.has(to) { continue }
-        if zone.has(to) {
-          @pending.push_back(state.after(Push { ..push, to }))
-        } else {
-          // Most arrangements can be cleared, and trying this first soon shows it.
-          cleared = State { barrels: state.barrels.without(push.from), keeper: push.from }
-          @pending.push_front(cleared)
-          break
-        }
-      }
-    })
+    turn = @pending.pop_front() else return false
+    before = @expanded[turn.before]
+    state = State { barrels: before.without(turn.from), keeper: turn.from }
+    if turn.to is some(to) { state.barrels.add(to, before.kind_at(turn.from)) }
   }
+}
 
-  false
+inline fn Prover.expand<n>(edit self, zone: Squares<n>, barrels: Barrels<n>, reach: Squares<n>) {
+  before = u32(@expanded.size)
+  @expanded.push(barrels)
+  @board.each_push(barrels, reach, push => {
+    var to = push.from
+    while to != push.to {
+      to += push.step
+      if not @live.has(to) { continue }
+      if zone.has(to) {
+        @pending.push_back(Turn { before, from: u16(push.from), to: u16(to) })
+      } else {
+        // Most arrangements can be cleared, and trying this first soon shows it.
+        @pending.push_front(Turn { before, from: u16(push.from), to: none })
+        break
+      }
+    }
+  })
 }
