@@ -34,6 +34,14 @@ test "solve reports each level, and its exit code is the worst" with scenarios {
   })
 }
 
+test "a file of more than one batch is reported in order" with scenarios {
+  reports = List.filled_by(batch_size + 1, i => solved.replace("Level 1", "Level {i + 1}"))
+  with_tool(() => {
+    expect run_command("solve -", input: corridor.repeat(reports.size))
+      == CommandResult { stdout: reports.join("\n") }
+  })
+}
+
 test "--steps draws each push" with scenarios {
   drawings = """
     start     1. rR     2. R

@@ -7,14 +7,15 @@ import ./walking
 
 test "the fatal push is the first after which the model finds no solution" (seed: u64) {
   var rng = random.new(seed), line: List<Text> = [model.solvable_level(seed, 5, 4, 3)]
-  for _ in 0..rng.below(8) {
+  for _ in 0..rng.below(20) {
     line.push(rng.choice(model.after_each_push(line[line.size - 1])) else break)
   }
 
   level = level_of(line[0])
   path = line[1..].map(drawing => level_of(drawing).start)
   moves = walking.moves_through(level.cellar, level.start, path)
-  review = review_line(level.cellar, level.start, moves, Limits { states: 1_000_000 })
+  limits = Limits { states: 1_000_000, handover: each(1, 1_000_000) }
+  review = review_line(level.cellar, level.start, moves, limits)
 
   fewest = model.solve_everything(line[0])
   fatal = line.find_where(drawing => fewest.get(drawing) is some(none))

@@ -3,20 +3,22 @@
 set -eu
 
 cat > hard <<'END'
-############
-#.   #.#  ##
-# *$ . # #.#
-#    $ O   #
-# $ . #    #
-# @# o#    #
-# .#   # # #
-# $  ## O ##
-#. $ $ $ # #
-#      .   #
-############
+###################
+#   #. $ ##   #   #
+# $ $ ## #    # $ #
+#  $@    #. # $   #
+#  .#    #    # . #
+#    .#      .   ##
+#.    .    # $#  ##
+#   ## ## $       #
+#     $   $  #  # #
+#       .#   #.   #
+#.    ##  $  #    #
+# #  #            #
+###################
 END
 
-# Each state has a key of two words. Five million have to fit in 250 MB.
+# Five million states have to fit in 250 MB.
 python3 - <<'END'
 import os, resource, subprocess, sys
 

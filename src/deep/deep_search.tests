@@ -70,3 +70,8 @@ test "it stops when one more state would pass its limit" {
   expect (deep.finish() == :over_limit) == (limit == 3)
   expect deep.state_count() == limit
 }
+
+test "it agrees with the plain search when every lane has a barrel" (seed: u64) {
+  drawing = model.solvable_level(seed, 7, 6, plan.max_barrels)
+  expect fewest_pushes(drawing) == plain_fewest_pushes(drawing)
+}
