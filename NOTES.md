@@ -9,6 +9,9 @@ SPEC.md leaves these open. Each has the answer that the program takes today.
   ever tips over or stands up.
 - **What stops a rolling barrel?** A wall or another barrel, which stays where it is. A mark doesn't.
   A roll counts as one push, and the keeper only steps onto the square that the barrel left.
+- **Are a search's counts part of its answer?** No. The verdict, the fewest pushes and the fatal push
+  are. The count of states, which of several shortest solutions is printed, and which traps are met
+  and how often, all depend on how a level is searched. So does whether it fits in `--max-states`.
 
 ## Rules that must always hold
 1. Every solution that's printed can be played move by move, walking included, and ends with every
@@ -25,12 +28,17 @@ SPEC.md leaves these open. Each has the answer that the program takes today.
 - The limit of 64 by 64 is this program's own. It keeps a row of floor within one word.
 - A search that reaches its limit is reported as undecided, and never as hopeless.
 - One malformed level makes the whole file an error, before any level is solved.
+- Levels are reported in order, but nothing is printed for a batch of 64 until each has been begun.
 - With several levels, the exit code is the highest of theirs.
 - Each walk between pushes is a shortest one, but the total number of moves may not be the least.
 - A barrel or a mark may be in a room that the keeper can't enter, if that room is walled in too.
 - `traps` lists only the patterns that the search met, of up to five neighboring barrels. Those met
   after the fewest pushes come first. A square without an x may still be a bad place for a barrel,
   and the way into a trap may have lost the level before its last push.
+- In a hard level, new patterns are looked for after each of the first three pushes, and after only
+  a sample of the later ones.
+- "Every way on was tried" may mean every way to play a few barrels that lose by themselves. The
+  count of states leaves those games out, and starts again when the deep search takes over.
 - If `review` can't decide the position before a hopeless one, it says "perhaps sooner". If the
   moves leave the level solvable, it prints the rest of a solution.
 - Rows, columns, lines, levels, moves and pushes are numbered from 1 in all that's printed.

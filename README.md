@@ -51,13 +51,27 @@ above a level is its title. The file `-` is standard input.
 
 ## How it works
 
-The search is A* over pushes (src/search.stet), bounded by the cheapest pairing of barrels with
-marks. It floods the keeper's floor on bitboards, and packs each state into a few words: one holds 8
-barrels in a room of 10 by 11. With 11 barrels, 10 million states took 10 seconds and 364 MB.
+The plain search is A* over pushes (src/search.stet), bounded by the cheapest pairing of barrels
+with marks. It floods the keeper's floor on bitboards, and packs each state into a few words: one
+holds 8 barrels in a room of 10 by 11.
 
 After a push, it tries to prove that the barrels around the one that moved can never be cleared.
 It tries every line of an easier game, in which a roll may stop anywhere, since some other barrel
 might be there to stop it (src/deadlock.stet). If they all lose, the arrangement is kept as bitmasks.
+
+A level that's still open after 4,000 states goes to the deep search (src/deep/), if it has 2 to 16
+barrels, and at most 256 squares of floor within 15 by 31. That's an A* too, with the same patterns,
+but it runs on all cores and has much closer bounds:
+- It solves every game of two barrels in advance (pairs.stet).
+- It works out where each barrel can afford to go, and so which rolls could be stopped (outlook.stet).
+- If it runs long, it looks for a few barrels that lose the level by themselves (subgame.stet).
+
+A file's levels are begun side by side, and the hard ones are finished one at a time. The output is
+the same on any number of cores, and `STET_CORES` limits them.
+
+On four cores, the sixty levels of levels/workbook.txt take about 6 seconds and 80 MB. The plain
+search alone takes minutes and 885 MB, and leaves four undecided. About one such level in 300 still
+takes from 5 to 25 seconds, and so do a few reviews in a hundred, or longer.
 
 ## What's proved, checked and tested
 
@@ -77,4 +91,8 @@ might be there to stop it (src/deadlock.stet). If they all lose, the arrangement
 - States count as one exactly when only a walk separates them.
 - The push that `review` blames is the first fatal one, and the way into each trap is legal.
 - Reading levels, writing moves, and the drawings.
+- The deep search needs as few pushes as the plain one, and none of its bounds rules out a solution.
+- Pausing a search, or running it on one core, changes nothing.
 - Five million states of a level with 11 barrels fit in 250 MB.
+
+Run the scripts with `stet test --thorough --scripts`. They take minutes in an unoptimized build.
