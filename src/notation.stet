@@ -3,14 +3,35 @@ import ./rules { Direction, Move }
 
 pub data BadLetter { letter: Char }
 
+// The letter that README.md gives for a move.
+spec fn letter_for(move: Move) -> u8 {
+  match move.direction {
+    :left => if move.is_push { 'L' } else { 'l' }
+    :up => if move.is_push { 'U' } else { 'u' }
+    :right => if move.is_push { 'R' } else { 'r' }
+    :down => if move.is_push { 'D' } else { 'd' }
+  }
+}
+
+pub spec fn letters_for(moves: [Move]) -> [u8] { moves.map(letter_for) }
+
 fn letter_of(move: Move) -> Char {
+  claim Int(result) == letter_for(move)
+
   initial = move.direction.name[0]
   Char(if move.is_push { initial.upper_ascii() } else { initial })
 }
 
 pub fn format(moves: [Move]) -> Text {
+  claim result.bytes == letters_for(moves)
+
   var text = ""
-  for move in moves { text.push_char(letter_of(move)) }
+  for at, move in moves {
+    invariant text.bytes == letters_for(moves[..at])
+
+    text.push_char(letter_of(move))
+  }
+
   text
 }
 

@@ -16,6 +16,11 @@ pub fn heading(number: Int, level: Level) -> Text {
 
 // Words the analysis of a position.
 pub fn verdict(cellar: Cellar, position: Position, analysis: Analysis) -> Text {
+  // A solution's last line is its moves, letter for letter.
+  claim if analysis.verdict is :solved(moves) and not moves.is_empty() {
+    result.bytes.ends_with(['\n'] + notation.letters_for(moves))
+  }
+
   states = counted(analysis.state_count, "state", "states")
   match analysis.verdict {
     :solved(moves) if moves.is_empty() => "Solved already: every barrel is on a mark."

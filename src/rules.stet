@@ -72,6 +72,7 @@ fn Position.landing(self, cellar: Cellar, from: Point, kind: Kind, direction: Di
 }
 
 pub fn Position.play(edit self, cellar: Cellar, move: Move) {
+  claim succeeds == (old self).allows(cellar, move)
   claim if fails { self == old self }
   claim if succeeds { @keeper == (old @keeper).next(move.direction) }
   claim if not move.is_push { @barrels == old @barrels }
@@ -106,12 +107,40 @@ pub fn Position.play(edit self, cellar: Cellar, move: Move) {
 
 // Returns whether the moves are all legal, and leave every barrel on a mark.
 pub fn is_solution(cellar: Cellar, start: Position, moves: [Move]) -> Bool {
+  claim result == (after_moves(cellar, start, moves) is some(end) and end.is_solved(cellar))
+
   var position = copy start
-  for move in moves {
-    position.play(cellar, move) catch _ { return false }
+  for at, move in moves {
+    invariant identical(after_moves(cellar, start, moves[..at]), position)
+
+    position = after_move(cellar, position, move) else {
+      prove every end in at + 1..=moves.size { after_moves(cellar, start, moves[..end]) is none }
+      return false
+    }
   }
 
   position.is_solved(cellar)
+}
+
+// Returns none if the move is illegal.
+fn after_move(cellar: Cellar, take position: Position, move: Move) -> Position? {
+  claim (result is not none) == (old position).allows(cellar, move)
+
+  position.play(cellar, move) catch _ { return none }
+  position
+}
+
+// Where the moves lead, or none if any of them is illegal.
+spec fn after_moves(cellar: Cellar, start: Position, moves: [Move]) -> Position? {
+  last = moves.last() else return start
+  after_move(cellar, try after_moves(cellar, start, moves[..moves.size - 1]), last)
+}
+
+// A step needs free floor ahead, and a push needs a barrel with free floor beyond it.
+spec fn Position.allows(self, cellar: Cellar, move: Move) -> Bool {
+  ahead = @keeper.next(move.direction)
+  if not move.is_push { return @is_free(cellar, ahead) }
+  cellar.floor.has(ahead) and @barrels.has(ahead) and @is_free(cellar, ahead.next(move.direction))
 }
 
 spec fn is_ahead(from: Point, direction: Direction, to: Point) -> Bool {
