@@ -9,10 +9,34 @@ pub type Step = Int where 1 <= it <= 63
 // Square s is bit s % 64 of word s / 64.
 pub data Squares<n> { words: [u64; n] }
 
-pub inline fn Squares.new<n>() -> Squares<n> { Squares { words: [u64(0); n] } }
+// What the claims mean by a square's being in a set.
+pub spec fn Squares.holds<n>(self, square: Int) -> Bool {
+  opaque
+
+  claim if result { 0 <= square < 64 * n }
+
+  0 <= square < 64 * n and has_bit(@words[square / 64], square % 64)
+}
+
+pub spec fn Squares.has_none<n>(self) -> Bool {
+  every s in 0..64 * n { not @holds(s) }
+}
+
+pub spec fn Squares.covers<n>(self, other: Squares<n>) -> Bool {
+  every s in 0..64 * n {
+    if other.holds(s) { @holds(s) }
+  }
+}
+
+pub inline fn Squares.new<n>() -> Squares<n> {
+  claim result.has_none()
+
+  Squares { words: [u64(0); n] }
+}
 
 pub inline fn Squares.only<n>(square: Int) -> Squares<n> {
   require 0 <= square < 64 * n
+  claim every other in 0..64 * n { result.holds(other) == (other == square) }
 
   // Choosing a value for every word keeps the set in registers, where an indexed store wouldn't.
   var set = Squares<n>()
@@ -25,20 +49,28 @@ pub inline fn Squares.only<n>(square: Int) -> Squares<n> {
 
 // A square that's off the board is in no set.
 pub inline fn Squares.has<n>(self, square: Int) -> Bool {
+  claim result == @holds(square)
+
   0 <= square < 64 * n and (@words[square >> 6] >> (square & 63)) & 1 == 1
 }
 
 pub inline fn Squares.add<n>(edit self, square: Int) { self = @union(Squares.only<n>(square)) }
 
 pub inline fn Squares.union<n>(self, other: Squares<n>) -> Squares<n> {
+  claim every s in 0..64 * n { result.holds(s) == (@holds(s) or other.holds(s)) }
+
   @combine(other, (a, b) => a | b)
 }
 
 pub inline fn Squares.intersection<n>(self, other: Squares<n>) -> Squares<n> {
+  claim every s in 0..64 * n { result.holds(s) == (@holds(s) and other.holds(s)) }
+
   @combine(other, (a, b) => a & b)
 }
 
 pub inline fn Squares.without<n>(self, other: Squares<n>) -> Squares<n> {
+  claim every s in 0..64 * n { result.holds(s) == (@holds(s) and not other.holds(s)) }
+
   @combine(other, (a, b) => a & ~b)
 }
 
@@ -53,16 +85,24 @@ inline fn Squares.combine<n>(
 }
 
 pub inline fn Squares.is_empty<n>(self) -> Bool {
+  claim result == @has_none()
+
   var bits: u64 = 0
   for word in @words { bits |= word }
   bits == 0
 }
 
-pub inline fn Squares.has_all<n>(self, other: Squares<n>) -> Bool { other.without(self).is_empty() }
+pub inline fn Squares.has_all<n>(self, other: Squares<n>) -> Bool {
+  claim result == @covers(other)
+
+  other.without(self).is_empty()
+}
 
 pub inline fn Squares.count<n>(self) -> Int { @words.sum(word => word.count_ones()) }
 
 pub inline fn Squares.lowest<n>(self) -> Int {
+  claim @holds(result) and every s in 0..result { not @holds(s) }
+
   for i, word in @words {
     if word != 0 { return 64 * i + word.trailing_zeros() }
   }
@@ -83,10 +123,14 @@ pub inline fn Squares.each<n>(self, visit: fn(Int)) {
 
 // Adds the step to every square's number.
 pub inline fn Squares.forward<n>(self, step: Step) -> Squares<n> {
+  claim every s in 0..64 * n { result.holds(s) == @holds(s - step) }
+
   var set = Squares<n>()
-  set.words[0] = @words[0] <<% step
+  set.words[0] = raised(@words[0], 0, step)
   for i in 1..n {
-    set.words[i] = (@words[i] <<% step) | (@words[i - 1] >> (64 - step))
+    invariant every s in 0..64 * i { set.holds(s) == @holds(s - step) }
+
+    set.words[i] = raised(@words[i], @words[i - 1], step)
   }
 
   set
@@ -94,25 +138,137 @@ pub inline fn Squares.forward<n>(self, step: Step) -> Squares<n> {
 
 // Subtracts the step from every square's number.
 pub inline fn Squares.backward<n>(self, step: Step) -> Squares<n> {
+  claim every s in 0..64 * n { result.holds(s) == @holds(s + step) }
+
   var set = Squares<n>()
   for i in 1..n {
-    set.words[i - 1] = (@words[i - 1] >> step) | (@words[i] <<% (64 - step))
+    invariant every s in 0..64 * (i - 1) { set.holds(s) == @holds(s + step) }
+
+    set.words[i - 1] = lowered(@words[i - 1], @words[i], step)
   }
 
-  set.words[n - 1] = @words[n - 1] >> step
+  set.words[n - 1] = lowered(@words[n - 1], 0, step)
   set
+}
+
+inline fn raised(word: u64, below: u64, step: Step) -> u64 {
+  claim every i in 0..64 {
+    has_bit(result, i) == (has_bit(word, i - step) or has_bit(below, i - step + 64))
+  } by bits
+
+  (word <<% step) | (below >> (64 - step))
+}
+
+inline fn lowered(word: u64, above: u64, step: Step) -> u64 {
+  claim every i in 0..64 {
+    has_bit(result, i) == (has_bit(word, i + step) or has_bit(above, i + step - 64))
+  } by bits
+
+  (word >> step) | (above <<% (64 - step))
 }
 
 // Returns all the free squares that can be walked to from these, which have to be free themselves.
 pub inline fn Squares.flood<n>(self, free: Squares<n>, stride: Step) -> Squares<n> {
+  claim if free.covers(self) { result.is_flood_of(self, free, stride) }
+
   var reached = self
   loop {
-    vertical = reached.union(reached.forward(stride)).union(reached.backward(stride))
-    tall = vertical.intersection(free)
-    wide = tall.union(tall.forward(1)).union(tall.backward(1)).intersection(free)
+    invariant if free.covers(self) { @grows_to(reached, free, stride) }
+
+    wide = reached.spread(free, stride)
     if reached.has_all(wide) { return wide }
-    reached = wide.combine(free, fill_runs)
+    reached = wide.run_on(free, proof_only(stride))
   }
+}
+
+// Takes a step up or down, and then one to the left or right.
+inline fn Squares.spread<n>(self, free: Squares<n>, stride: Step) -> Squares<n> {
+  claim if free.covers(self) { @grows_to(result, free, stride) }
+  claim every s in 0..64 * n {
+    if free.covers(self) and free.holds(s) and @touches(s, stride) { result.holds(s) }
+  }
+
+  tall = @union(@forward(stride)).union(@backward(stride)).intersection(free)
+  prove if free.covers(self) { @grows_to(tall, free, stride) }
+  tall.union(tall.forward(1)).union(tall.backward(1)).intersection(free)
+}
+
+// Goes right from each square, as far as the free ones in its word do.
+inline fn Squares.run_on<n>(self, free: Squares<n>, stride: ProofOnly<Step>) -> Squares<n> {
+  claim if free.covers(self) { @grows_to(result, free, stride) }
+
+  filled = @fill_words(free)
+  prove every area: Squares<n> {
+    if free.covers(self) and area.covers(self) and area.is_sealed(free, stride) {
+      area.covers(filled)
+    }
+  } by {
+    prove every s in 0..64 * n {
+      if filled.holds(s) { area.holds(s) }
+    }
+  }
+
+  filled
+}
+
+inline fn Squares.fill_words<n>(self, free: Squares<n>) -> Squares<n> {
+  claim result.covers(self)
+  claim every s in 0..64 * n {
+    if free.covers(self) and result.holds(s) {
+      @holds(s) or (free.holds(s) and result.holds(s - 1))
+    }
+  }
+
+  prove every i in 0..n {
+    if free.covers(self) { @words[i] & ~free.words[i] == 0 }
+  } by {
+    prove every k in 0..64 {
+      if has_bit(@words[i], k) { has_bit(free.words[i], k) }
+    } by {
+      prove @holds(64 * i + k)
+      prove free.holds(64 * i + k)
+    }
+
+    covered_word(@words[i], free.words[i])
+  }
+
+  @combine(free, fill_runs)
+}
+
+proof fn covered_word(part: u64, whole: u64) {
+  require every k in 0..64 {
+    if has_bit(part, k) { has_bit(whole, k) }
+  }
+
+  claim part & ~whole == 0 by bits
+}
+
+pub spec fn Squares.touches<n>(self, square: Int, stride: Step) -> Bool {
+  @holds(square - 1) or @holds(square + 1) or @holds(square - stride) or @holds(square + stride)
+}
+
+// No step onto a free square leaves this set, and so no walk does.
+pub spec fn Squares.is_sealed<n>(self, free: Squares<n>, stride: Step) -> Bool {
+  every s in 0..64 * n {
+    if free.holds(s) and @touches(s, stride) { @holds(s) }
+  }
+}
+
+// The larger set adds only squares that can be walked to: nothing seals them off from this one.
+pub spec fn Squares.grows_to<n>(self, larger: Squares<n>, free: Squares<n>, stride: Step) -> Bool {
+  larger.covers(self) and free.covers(larger) and every area: Squares<n> {
+    if area.covers(self) and area.is_sealed(free, stride) { area.covers(larger) }
+  }
+}
+
+// This has exactly the squares that can be walked to from the seeds.
+pub spec fn Squares.is_flood_of<n>(
+  self,
+  seeds: Squares<n>,
+  free: Squares<n>,
+  stride: Step,
+) -> Bool {
+  seeds.grows_to(self, free, stride) and @is_sealed(free, stride)
 }
 
 // Returns every square whose loss might split this area in two. Around any other, the neighbors
@@ -137,18 +293,9 @@ pub inline fn Squares.chokepoints<n>(self, stride: Step) -> Squares<n> {
 inline fn fill_runs(seeds: u64, free: u64) -> u64 {
   claim every i in 0..64 {
     if seeds & ~free == 0 {
-      bit(result, i) == (bit(seeds, i) or (bit(free, i) and bit(result, i - 1)))
+      has_bit(result, i) == (has_bit(seeds, i) or (has_bit(free, i) and has_bit(result, i - 1)))
     }
   } by bits
 
   seeds | (free & ~(free +% seeds))
-}
-
-spec fn bit(word: u64, i: Int) -> Bool { 0 <= i < 64 and (word >> i) & 1 == 1 }
-
-// Two words are enough to have a seam, which is where a shift would go wrong.
-pub proof fn shifts_move_every_square(set: Squares<2>, step: Step, square: Int) {
-  require 0 <= square < 128
-  claim set.forward(step).has(square) == set.has(square - step) by bits
-  claim set.backward(step).has(square) == set.has(square + step) by bits
 }
