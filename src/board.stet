@@ -1,6 +1,7 @@
 // A level on bitboards, and the pushes that can be made in it.
 import ./rules { Cellar, Kind, Point, Position }
 import ./squares { Squares, Step }
+import ./proofs/walks
 
 // Numbers the squares of the smallest rectangle around the floor, plus a spare column at its right.
 pub data Layout { corner: Point, stride: Step, size: Size }
@@ -24,9 +25,26 @@ pub fn Layout.point(self, square: Int) -> Point {
 // What to add to a square's number to go left, up, right and down.
 pub inline fn Layout.steps(self) -> [Int; 4] { [-1, -@stride, 1, @stride] }
 
+pub spec fn Layout.is_step(self, step: Int) -> Bool {
+  step == -1 or step == -@stride or step == 1 or step == @stride
+}
+
 pub data Barrels<n> { upright: Squares<n>, lying: Squares<n> }
 
 pub fn Barrels.new<n>() -> Barrels<n> { Barrels { upright: Squares<n>(), lying: Squares<n>() } }
+
+pub spec fn Barrels.holds<n>(self, square: Int) -> Bool {
+  @upright.holds(square) or @lying.holds(square)
+}
+
+pub spec fn Barrels.of_kind<n>(self, kind: Kind) -> Squares<n> {
+  if kind is :upright { @upright } else { @lying }
+}
+
+// No square has a barrel of each kind.
+pub spec fn Barrels.are_apart<n>(self) -> Bool {
+  every s in 0..64 * n { not (@upright.holds(s) and @lying.holds(s)) }
+}
 
 // There has to be a barrel on the square.
 pub inline fn Barrels.kind_at<n>(self, square: Int) -> Kind {
@@ -112,12 +130,52 @@ pub inline fn Board.around<n>(self, area: Squares<n>) -> Squares<n> {
 
 // Returns the floor that the keeper can walk to without pushing.
 pub fn Board.reach<n>(self, state: State<n>) -> Squares<n> {
-  Squares.only<n>(state.keeper).flood(@floor.without(state.barrels.all()), @layout.stride)
+  claim if @free(state.barrels).holds(state.keeper) {
+    result.is_reach_of(state.keeper, @free(state.barrels), @layout.stride)
+  }
+
+  Squares.only<n>(state.keeper).flood(@free(state.barrels), @layout.stride)
+}
+
+pub inline fn Board.free<n>(self, barrels: Barrels<n>) -> Squares<n> {
+  claim every s in 0..64 * n {
+    result.holds(s) == (@floor.holds(s) and not barrels.holds(s))
+  }
+
+  @floor.without(barrels.all())
 }
 
 // Moves the keeper to the lowest square in reach, so that states a walk apart become equal.
 pub inline fn Board.normalize<n>(self, state: State<n>) -> State<n> {
-  State { ..state, keeper: @reach(state).lowest() }
+  claim result.barrels == state.barrels and @reach(state).starts_at(result.keeper)
+
+  // Another keeper's reach starts at that square exactly when only a walk separates the two.
+  spec free = @free(state.barrels)
+  claim every other: Squares<n> {
+    every keeper in 0..64 * n {
+      if free.holds(state.keeper) and other.is_reach_of(keeper, free, @layout.stride) {
+        other.starts_at(result.keeper) == other.holds(state.keeper)
+      }
+    }
+  }
+
+  reach = @reach(state)
+  prove every other: Squares<n> {
+    every keeper in 0..64 * n {
+      every s in 0..64 * n {
+        if free.holds(state.keeper)
+            and other.is_reach_of(keeper, free, @layout.stride)
+            and reach.holds(s)
+            and other.holds(s) {
+          other == reach
+        }
+      }
+    }
+  } by {
+    walks.reaches_that_meet_are_equal(reach, state.keeper, other, keeper, s, free, @layout.stride)
+  }
+
+  State { ..state, keeper: reach.lowest() }
 }
 
 // Does what `normalize` does for the state after a push, given the reach before it and that reach's
@@ -128,15 +186,65 @@ pub inline fn Board.normalize_after<n>(
   reach: Squares<n>,
   chokepoints: Squares<n>,
 ) -> State<n> {
-  free = @floor.without(next.barrels.all())
+  spec is_after_push = chokepoints == reach.chokepoints(@layout.stride) and any stand in 0..64 * n {
+    any to in 0..64 * n { @is_one_push_on(next, reach, stand, to) }
+  }
+
+  claim result.barrels == next.barrels
+  claim every full: Squares<n> {
+    if is_after_push and full.is_reach_of(next.keeper, @free(next.barrels), @layout.stride) {
+      full.starts_at(result.keeper)
+    }
+  }
+
+  free = @free(next.barrels)
   var known = Squares.only<n>(next.keeper)
   if free.has_all(chokepoints) { known = known.union(reach.intersection(free)) }
-  State { ..next, keeper: known.flood(free, @layout.stride).lowest() }
+  flooded = known.flood(free, @layout.stride)
+  prove every full: Squares<n> {
+    if is_after_push and full.is_reach_of(next.keeper, free, @layout.stride) { flooded == full }
+  } by {
+    prove every stand in 0..64 * n {
+      every to in 0..64 * n {
+        if @is_one_push_on(next, reach, stand, to) and free.covers(chokepoints) {
+          full.covers(known)
+        }
+      }
+    } by {
+      walks.reach_survives_push(reach, full, free, stand, next.keeper, to, @layout.stride)
+    }
+
+    walks.head_start_changes_nothing(full, next.keeper, known, flooded, free, @layout.stride)
+  }
+
+  State { ..next, keeper: flooded.lowest() }
+}
+
+// All that the short flood needs of a push: the keeper has stepped from `stand`, in the old reach,
+// and no square of that reach has been blocked but `to`.
+spec fn Board.is_one_push_on<n>(
+  self,
+  next: State<n>,
+  reach: Squares<n>,
+  stand: Int,
+  to: Int,
+) -> Bool {
+  free = @free(next.barrels)
+  @layout.stride > 1
+    and walks.is_connected(reach, @layout.stride)
+    and reach.holds(stand)
+    and @layout.is_step(next.keeper - stand)
+    and free.holds(next.keeper)
+    and stand != to
+    and not free.holds(to)
+    and every s in 0..64 * n {
+      if reach.holds(s) and s != to { free.holds(s) }
+    }
 }
 
 // Visits every push that a keeper with this reach can make.
 pub inline fn Board.each_push<n>(self, barrels: Barrels<n>, reach: Squares<n>, visit: fn(Push)) {
-  free = @floor.without(barrels.all())
+  free = @free(barrels)
   for step in @layout.steps() {
     between = if step > 0 {
       reach.forward(step).intersection(free.backward(step))

@@ -22,6 +22,10 @@ pub spec fn Squares.has_none<n>(self) -> Bool {
   every s in 0..64 * n { not @holds(s) }
 }
 
+pub spec fn Squares.starts_at<n>(self, square: Int) -> Bool {
+  @holds(square) and every s in 0..square { not @holds(s) }
+}
+
 pub spec fn Squares.covers<n>(self, other: Squares<n>) -> Bool {
   every s in 0..64 * n {
     if other.holds(s) { @holds(s) }
@@ -101,7 +105,7 @@ pub inline fn Squares.has_all<n>(self, other: Squares<n>) -> Bool {
 pub inline fn Squares.count<n>(self) -> Int { @words.sum(word => word.count_ones()) }
 
 pub inline fn Squares.lowest<n>(self) -> Int {
-  claim @holds(result) and every s in 0..result { not @holds(s) }
+  claim @starts_at(result)
 
   for i, word in @words {
     if word != 0 { return 64 * i + word.trailing_zeros() }
@@ -222,17 +226,24 @@ inline fn Squares.fill_words<n>(self, free: Squares<n>) -> Squares<n> {
   prove every i in 0..n {
     if free.covers(self) { @words[i] & ~free.words[i] == 0 }
   } by {
-    prove every k in 0..64 {
-      if has_bit(@words[i], k) { has_bit(free.words[i], k) }
-    } by {
-      prove @holds(64 * i + k)
-      prove free.holds(64 * i + k)
-    }
-
-    covered_word(@words[i], free.words[i])
+    covers_each_word(free, self, i)
   }
 
   @combine(free, fill_runs)
+}
+
+pub proof fn covers_each_word<n>(whole: Squares<n>, part: Squares<n>, i: Int) {
+  require whole.covers(part), 0 <= i < n
+  claim part.words[i] & ~whole.words[i] == 0
+
+  prove every k in 0..64 {
+    if has_bit(part.words[i], k) { has_bit(whole.words[i], k) }
+  } by {
+    prove part.holds(64 * i + k)
+    prove whole.holds(64 * i + k)
+  }
+
+  covered_word(part.words[i], whole.words[i])
 }
 
 proof fn covered_word(part: u64, whole: u64) {
@@ -274,6 +285,8 @@ pub spec fn Squares.is_flood_of<n>(
 // Returns every square whose loss might split this area in two. Around any other, the neighbors
 // that are in the area form one unbroken arc, which is a way around it.
 pub inline fn Squares.chokepoints<n>(self, stride: Step) -> Squares<n> {
+  claim every s in 0..64 * n { result.holds(s) == @is_chokepoint(s, stride) }
+
   (north, south) = (@forward(stride), @backward(stride))
   (west, east) = (@forward(1), @backward(1))
 
@@ -282,6 +295,10 @@ pub inline fn Squares.chokepoints<n>(self, stride: Step) -> Squares<n> {
   at_east = east.without(north.intersection(north.backward(1)))
   at_south = south.without(east.intersection(south.backward(1)))
   at_west = west.without(south.intersection(south.forward(1)))
+  prove every s in 0..64 * n { at_north.holds(s) == @starts_arc(s, -stride, -1) }
+  prove every s in 0..64 * n { at_east.holds(s) == @starts_arc(s, 1, -stride) }
+  prove every s in 0..64 * n { at_south.holds(s) == @starts_arc(s, stride, 1) }
+  prove every s in 0..64 * n { at_west.holds(s) == @starts_arc(s, -1, stride) }
 
   // Keep the squares where at least two arcs start.
   in_both_halves = at_north.union(at_east).intersection(at_south.union(at_west))
@@ -298,4 +315,24 @@ inline fn fill_runs(seeds: u64, free: u64) -> u64 {
   } by bits
 
   seeds | (free & ~(free +% seeds))
+}
+
+// The same, from one square.
+pub spec fn Squares.is_reach_of<n>(self, keeper: Int, free: Squares<n>, stride: Step) -> Bool {
+  @holds(keeper) and free.covers(self) and @is_sealed(free, stride) and every area: Squares<n> {
+    if area.holds(keeper) and area.is_sealed(free, stride) { area.covers(self) }
+  }
+}
+
+// Two arcs of neighbors start around this square.
+pub spec fn Squares.is_chokepoint<n>(self, square: Int, stride: Step) -> Bool {
+  north = @starts_arc(square, -stride, -1)
+  east = @starts_arc(square, 1, -stride)
+  south = @starts_arc(square, stride, 1)
+  west = @starts_arc(square, -1, stride)
+  @holds(square) and Int(north) + Int(east) + Int(south) + Int(west) >= 2
+}
+
+spec fn Squares.starts_arc<n>(self, square: Int, step: Int, previous: Int) -> Bool {
+  @holds(square + step) and not (@holds(square + previous) and @holds(square + step + previous))
 }
