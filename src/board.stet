@@ -41,6 +41,11 @@ pub spec fn Barrels.of_kind<n>(self, kind: Kind) -> Squares<n> {
   if kind is :upright { @upright } else { @lying }
 }
 
+// Each of the others is here too, and is of the same kind.
+pub spec fn Barrels.include<n>(self, others: Barrels<n>) -> Bool {
+  @upright.covers(others.upright) and @lying.covers(others.lying)
+}
+
 // No square has a barrel of each kind.
 pub spec fn Barrels.are_apart<n>(self) -> Bool {
   every s in 0..64 * n { not (@upright.holds(s) and @lying.holds(s)) }
@@ -62,6 +67,12 @@ pub inline fn Barrels.within<n>(self, area: Squares<n>) -> Barrels<n> {
 }
 
 pub inline fn Barrels.without<n>(self, square: Int) -> Barrels<n> {
+  claim every s in 0..64 * n {
+    result.upright.holds(s) == (s != square and @upright.holds(s))
+  }
+
+  claim every s in 0..64 * n { result.lying.holds(s) == (s != square and @lying.holds(s)) }
+
   @within(@all().without(Squares.only<n>(square)))
 }
 
@@ -130,6 +141,7 @@ pub inline fn Board.around<n>(self, area: Squares<n>) -> Squares<n> {
 
 // Returns the floor that the keeper can walk to without pushing.
 pub fn Board.reach<n>(self, state: State<n>) -> Squares<n> {
+  claim result.is_sealed(@free(state.barrels), @layout.stride)
   claim if @free(state.barrels).holds(state.keeper) {
     result.is_reach_of(state.keeper, @free(state.barrels), @layout.stride)
   }
@@ -246,13 +258,7 @@ spec fn Board.is_one_push_on<n>(
 pub inline fn Board.each_push<n>(self, barrels: Barrels<n>, reach: Squares<n>, visit: fn(Push)) {
   free = @free(barrels)
   for step in @layout.steps() {
-    between = if step > 0 {
-      reach.forward(step).intersection(free.backward(step))
-    } else {
-      reach.backward(-step).intersection(free.forward(-step))
-    }
-
-    between.intersection(barrels.all()).each(from => {
+    Squares.between(reach, free, step).intersection(barrels.all()).each(from => {
       kind = barrels.kind_at(from)
       var to = from + step
       while kind is :lying and free.has(to + step) { to += step }

@@ -63,3 +63,12 @@ test "a pattern matches only its own kinds of barrel, with the keeper on its sid
     each(("+ $  ", true), ("+.$ o", true), (". $@ ", false), (".@o  ", false), (".@ $ ", false))
   expect pattern.matches(board.state(level_of("#######\n#{row}#\n#######").start)) == is_match
 }
+
+test "a map of live squares is refused if it leaves one out" (seed: u64) {
+  board = Board<1>(level_of(model.solvable_level(seed, 6, 6, 3)).cellar)
+  live = Bound.new(board).live
+  expect has_every_live_square(board, live)
+  live.each(square => {
+    expect not has_every_live_square(board, live.without(Squares.only<1>(square)))
+  })
+}

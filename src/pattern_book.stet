@@ -1,6 +1,7 @@
 // The deadlock patterns that a search has learned, and the choice of what to try proving next.
 import ./board { Barrels, Board, State }
 import ./deadlock { Pattern, Prover }
+import ./proofs/game
 import ./squares { Squares }
 import ./state_table { hash }
 
@@ -28,6 +29,10 @@ pub type PatternBook<n> {
   prover: Prover<n>,
   request_count: Int = 0,
 }
+  // A pattern is kept, and so can be used, only if every position that it matches is hopeless.
+  claim every pattern in @patterns {
+    deadlock.is_deadlock(@prover.board, pattern.barrels, pattern.keeper_area)
+  }
 
 pub fn PatternBook.new<n>(board: Board<n>, live: Squares<n>) -> PatternBook<n> {
   PatternBook {
@@ -40,6 +45,7 @@ pub fn PatternBook.new<n>(board: Board<n>, live: Squares<n>) -> PatternBook<n> {
 
 // Returns the number of a known pattern that the state matches, among those that use this square.
 pub inline fn PatternBook.find<n>(self, state: State<n>, square: Int) -> Int? {
+  claim if result is not none { game.is_hopeless(@prover.board, state) }
   claim if result is some(number) {
     0 <= number < @patterns.size and @patterns[number].matches(state)
   }
@@ -54,7 +60,10 @@ pub inline fn PatternBook.find<n>(self, state: State<n>, square: Int) -> Int? {
 // Tries to prove that the barrel on this square and those near it can never be cleared. If so,
 // returns the number of a pattern that the state matches.
 pub fn PatternBook.learn<n>(edit self, state: State<n>, square: Int) -> Int? {
-  tested claim if result is some(number) { @patterns[number].matches(state) }
+  claim if result is not none { game.is_hopeless(@prover.board, state) }
+  claim if result is some(number) {
+    0 <= number < @patterns.size and @patterns[number].matches(state)
+  }
 
   @request_count += 1
   if @prover.effort > head_start + @request_count / requests_per_effort { return none }

@@ -155,6 +155,19 @@ pub inline fn Squares.backward<n>(self, step: Step) -> Squares<n> {
   set
 }
 
+// Returns the squares that are a step past one set, and a step short of the other.
+pub inline fn Squares.between<n>(behind: Squares<n>, ahead: Squares<n>, step: Int) -> Squares<n> {
+  claim every s in 0..64 * n {
+    result.holds(s) == (behind.holds(s - step) and ahead.holds(s + step))
+  }
+
+  if step > 0 {
+    behind.forward(step).intersection(ahead.backward(step))
+  } else {
+    behind.backward(-step).intersection(ahead.forward(-step))
+  }
+}
+
 inline fn raised(word: u64, below: u64, step: Step) -> u64 {
   claim every i in 0..64 {
     has_bit(result, i) == (has_bit(word, i - step) or has_bit(below, i - step + 64))
@@ -173,6 +186,7 @@ inline fn lowered(word: u64, above: u64, step: Step) -> u64 {
 
 // Returns all the free squares that can be walked to from these, which have to be free themselves.
 pub inline fn Squares.flood<n>(self, free: Squares<n>, stride: Step) -> Squares<n> {
+  claim result.is_sealed(free, stride)
   claim if free.covers(self) { result.is_flood_of(self, free, stride) }
 
   var reached = self
@@ -188,9 +202,7 @@ pub inline fn Squares.flood<n>(self, free: Squares<n>, stride: Step) -> Squares<
 // Takes a step up or down, and then one to the left or right.
 inline fn Squares.spread<n>(self, free: Squares<n>, stride: Step) -> Squares<n> {
   claim if free.covers(self) { @grows_to(result, free, stride) }
-  claim every s in 0..64 * n {
-    if free.covers(self) and free.holds(s) and @touches(s, stride) { result.holds(s) }
-  }
+  claim if @covers(result) { result.is_sealed(free, stride) }
 
   tall = @union(@forward(stride)).union(@backward(stride)).intersection(free)
   prove if free.covers(self) { @grows_to(tall, free, stride) }
