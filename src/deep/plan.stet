@@ -24,6 +24,8 @@ pub type Plan {
   cells: [u16; 256],
   spots: [Spot; 512],
 }
+  // No step from the floor wraps around the Grid.
+  claim @floor.is_inside()
 
 // Returns none if the level is too large, or has too few barrels to need this.
 pub fn Plan.of(cellar: Cellar) -> Plan? {
@@ -44,6 +46,8 @@ pub fn Plan.of(cellar: Cellar) -> Plan? {
 
   var mark_count = 0
   for spot, i in List.filled_by(points.size, i => i).sorted_by(i => cells[i]) {
+    invariant plan.floor.is_inside()
+
     plan.floor.add(cells[i])
     plan.points.push(points[i])
     (plan.cells[spot], plan.spots[cells[i]]) = (u16(cells[i]), u8(spot))
@@ -58,6 +62,10 @@ pub fn Plan.of(cellar: Cellar) -> Plan? {
 
 // Moves some squares to the top left of a Grid, if they fit.
 fn cells_at(rows: [Int], columns: [Int]) -> List<Int>? {
+  claim if result is some(cells) {
+    every cell in cells { cell >= 0 and cell / 32 < 15 and cell % 32 < 31 }
+  }
+
   (top, left) = (try rows.min(), try columns.min())
   if rows.any(row => row - top >= grid.max_rows) { return none }
   if columns.any(column => column - left >= grid.max_columns) { return none }

@@ -1,5 +1,7 @@
 // The pushes that can be made in a placement, and where each leaves the keeper.
 import masks { Lane16 }
+import /src/proofs/walks
+import /src/squares { Squares }
 import ./grid { Cell, Grid, Way, ahead, behind, opposite }
 import ./placement { Placement, Tilt }
 import ./plan { Plan }
@@ -27,6 +29,11 @@ pub inline fn Scene.new(plan: Plan, placement: Placement) -> Scene {
 
 // Has only the first `count` barrels, on part of the floor.
 pub inline fn Scene.with_some(plan: Plan, floor: Grid, placement: Placement, count: Int) -> Scene {
+  spec keeper = plan.cell(placement.keeper)
+  claim if floor.is_inside() and result.free.holds(keeper) {
+    result.reach.squares().is_reach_of(keeper, result.free.squares(), 32)
+  }
+
   var barrels = Grid(), lying = Grid()
   for barrel in 0..count {
     cell = plan.cell(placement.spots[barrel])
@@ -63,9 +70,58 @@ inline fn Scene.movable(self, cells: [u32; 16], way: Way) -> u64 {
 // Returns the lowest cell that the keeper can reach after a push. Unless the barrel lands on a
 // chokepoint, the old reach is still open, and the flood is short.
 pub inline fn Scene.keeper_after(self, push: Push) -> Cell {
+  claim every full: Squares<8> {
+    if @admits(push) and full.is_reach_of(push.from, @free_after(push).squares(), 32) {
+      full.starts_at(result)
+    }
+  }
+
   (from, to) = (Grid.only(push.from), Grid.only(push.to))
   known = if @chokepoints.has(push.to) { from } else { from.union(@reach.without(to)) }
-  known.flood(@free.union(from).without(to)).lowest()
+  flooded = known.flood(@free_after(push))
+  spec free = @free_after(push).squares()
+  prove every full: Squares<8> {
+    if @admits(push) and full.is_reach_of(push.from, free, 32) { flooded.squares() == full }
+  } by {
+    if not @chokepoints.holds(push.to) {
+      walks.reach_survives_push(
+        @reach.squares(),
+        full,
+        free,
+        push.from - grid.step_of(push.way),
+        push.from,
+        push.to,
+        32,
+      )
+    }
+
+    prove @free_after(push).covers(known)
+    walks.head_start_changes_nothing(full, push.from, known.squares(), flooded.squares(), free, 32)
+  }
+
+  flooded.lowest()
+}
+
+inline fn Scene.free_after(self, push: Push) -> Grid {
+  claim every c in 0..512 {
+    result.holds(c) == (c != push.to and (c == push.from or @free.holds(c)))
+  }
+
+  @free.union(Grid.only(push.from)).without(Grid.only(push.to))
+}
+
+// All that the short flood needs: the reach is in one piece, and the push is made from within it.
+spec fn Scene.admits(self, push: Push) -> Bool {
+  stand = push.from - grid.step_of(push.way)
+  walks.is_connected(@reach.squares(), 32)
+    and @free.covers(@reach)
+    and @free_after(push).is_inside()
+    and @reach.holds(stand)
+    and push.to != stand
+    and push.to != push.from
+    and every c in 0..512 {
+      @chokepoints.holds(c) == @reach.squares().is_chokepoint(c, 32)
+    }
 }
 
 // The push that led to a state, and the floor that's in reach both before and after it.
