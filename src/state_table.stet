@@ -57,6 +57,9 @@ pub inline fn StateTable.set_route(edit self, id: StateId, route: Route) {
 pub inline fn StateTable.prefetch(self, key: [u64]) { @slots.prefetch(@home_slot(hash(key))) }
 
 pub fn StateTable.find(self, key: [u64]) -> StateId? {
+  // A shared hash alone never makes two states one.
+  claim if result is some(id) { @key(id) == key }
+
   hashed = hash(key)
   var slot = @home_slot(hashed)
   while @slots[slot] != empty {

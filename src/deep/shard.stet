@@ -68,6 +68,9 @@ inline fn Shard.home(self, hash: u32) -> Int { Int(hash) & (@slots.size - 1) }
 
 // Returns the state's slot, or the empty one where it belongs.
 inline fn Shard.find_slot(self, tree: Tree, link: Link, hash: u32) -> Int {
+  // A shared hash alone never makes two states one.
+  claim @slots[result] == empty or tree.is_same_state(@links[@home(@slots[result]) - 1], link)
+
   var slot = @home(hash)
   while @slots[slot] != empty {
     is_likely = @slots[slot] ^ hash < @slots.size

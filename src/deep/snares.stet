@@ -41,13 +41,37 @@ fn redraw<n>(plan: Plan, layout: Layout, squares: Squares<n>) -> Grid {
 
 // Returns the number of a pattern that the push completes. `to` is the spot where it ends.
 pub inline fn Snares.find(self, scene: Scene, push: Push, to: Spot) -> Int? {
+  claim if result is some(number) {
+    0 <= number < @snares.size and @snares[number].matches_after(scene, push)
+  }
+
   for number in @by_barrel[2 * Int(to) + push.tilt] {
-    snare = @snares[number]
-    others = snare.barrels.without(Grid.only(push.to))
-    if not scene.barrels.without(Grid.only(push.from)).has_all(others) { continue }
-    has_same_kinds = others.intersection(scene.lying) == others.intersection(snare.lying)
-    if has_same_kinds and snare.keeper_area.has(push.from) { return number }
+    if @snares[number].catches(scene, push) { return number }
   }
 
   none
+}
+
+inline fn Snare.catches(self, scene: Scene, push: Push) -> Bool {
+  claim if result { @matches_after(scene, push) }
+
+  others = @barrels.without(Grid.only(push.to))
+  scene.barrels.without(Grid.only(push.from)).has_all(others)
+    and others.intersection(scene.lying) == others.intersection(@lying)
+    and @keeper_area.has(push.from)
+    and @lying.has(push.to) == (push.tilt == 1)
+}
+
+// After the push, the keeper is in the snare's area, and each of its cells has a barrel of its
+// kind.
+spec fn Snare.matches_after(self, scene: Scene, push: Push) -> Bool {
+  @keeper_area.holds(push.from) and every cell in 0..512 {
+    if @barrels.holds(cell) { tilt_after(scene, push, cell) == Int(@lying.holds(cell)) }
+  }
+}
+
+spec fn tilt_after(scene: Scene, push: Push, cell: Int) -> Int? {
+  if cell == push.to { return push.tilt }
+  if cell == push.from or not scene.barrels.holds(cell) { return none }
+  Int(scene.lying.holds(cell))
 }

@@ -34,6 +34,12 @@ pub fn Tree.extend(edit self, nodes: [Node]) { @nodes.extend(nodes) }
 pub inline fn Tree.pushes(self, link: Link) -> Int { @nodes[link.parent].pushes }
 
 pub inline fn Tree.placement(self, link: Link) -> Placement {
+  spec parent = @nodes[link.parent]
+  claim result.lying == parent.lying and result.keeper == link.keeper
+  claim every k in 0..16 {
+    result.spots[k] == if k == link.barrel { link.to } else { parent.spots[k] }
+  }
+
   (before, lying) = (@nodes[link.parent].spots, @nodes[link.parent].lying)
   var spots = [u8(0); 16]
   for k in 0..16 {
@@ -61,20 +67,51 @@ pub inline fn Tree.hash(self, link: Link) -> u64 {
 
 // Barrels of one kind are alike, so their order doesn't matter.
 pub inline fn Tree.is_same_state(self, a: Link, b: Link) -> Bool {
-  (ours, theirs) = (pieces(@placement(a)), pieces(@placement(b)))
-  var unmatched = [u16(0); 16], any: u16 = 0
-  for k in 0..16 { unmatched[k] = u16(u16(k) < u16(@barrel_count)) }
-  for piece in theirs[..@barrel_count] {
+  claim result
+    == (a.keeper == b.keeper and has_each_barrel(@placement(b), @placement(a), @barrel_count))
+
+  are_all_among(pieces(@placement(a)), pieces(@placement(b)), @barrel_count)
+    and a.keeper == b.keeper
+}
+
+// No two of a state's barrels share a spot, so if this holds one way round, it holds both ways.
+spec fn has_each_barrel(whole: Placement, part: Placement, count: BarrelCount) -> Bool {
+  every k in 0..count {
+    any j in 0..count {
+      whole.spots[j] == part.spots[k] and whole.tilt(j) == part.tilt(k)
+    }
+  }
+}
+
+inline fn are_all_among(ours: [u16; 16], theirs: [u16; 16], count: BarrelCount) -> Bool {
+  claim result == every k in 0..count {
+    any j in 0..count { theirs[j] == ours[k] }
+  }
+
+  var unmatched = [u16(0); 16], left: u16 = 0
+  for k in 0..16 { unmatched[k] = u16(u16(k) < u16(count)) }
+  for at, piece in theirs[..count] {
+    invariant every k in 0..16 {
+      (unmatched[k] == 0) == (k >= count or any j in 0..at { theirs[j] == ours[k] })
+    }
+
     for k in 0..16 {
       unmatched[k] = if ours[k] == piece { 0 } else { unmatched[k] }
     }
   }
 
-  for k in 0..16 { any |= unmatched[k] }
-  any == 0 and a.keeper == b.keeper
+  for k in 0..16 {
+    invariant (left == 0) == every j in 0..k { unmatched[j] == 0 }
+
+    left |= unmatched[k]
+  }
+
+  left == 0
 }
 
 inline fn pieces(placement: Placement) -> [u16; 16] {
+  claim every k in 0..16 { result[k] == placement.spots[k] + 256 * placement.tilt(k) }
+
   var found = [u16(0); 16]
   for k in 0..16 {
     found[k] =
