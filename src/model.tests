@@ -95,28 +95,74 @@ pub fn after_each_push(drawing: Str) -> List<Text> {
 // can be solved, though most positions that can be reached in it can't.
 pub fn solvable_level(seed: u64, width: Size, height: Size, barrel_count: Size) -> Text {
   var rng = random.new(seed)
-  var inside: List<u8> = ['@']
-  for _ in 0..barrel_count {
-    inside.push(if rng.chance(0.5) { '$' } else { 'o' })
-  }
+  start = random_room(edit rng, width, height, barrel_count)
+  winning_line(edit rng, start, 12)[0]
+}
 
+// Draws a keeper, barrels and a few walls, but no marks.
+pub fn random_room(edit rng: random.Rng, width: Size, height: Size, barrel_count: Size) -> Text {
+  var inside = random_occupants(edit rng, barrel_count)
   while inside.size < width * height {
     inside.push(if rng.chance(0.15) { '#' } else { ' ' })
   }
 
   rng.shuffle(edit inside)
+  walled(width, height, (row, column) => inside[row * width + column])
+}
 
-  edge = "#".repeat(width + 2)
-  start = "{edge}\n{inside.chunks(width).map(row => "#{row.utf8_lossy()}#\n").join("")}{edge}"
-  var end = copy start
-  for _ in 0..12 { end = rng.choice(after_each_push(end)) else break }
-
-  var cells = copy start.bytes
-  for at, symbol in end.bytes {
-    if symbol is '$' | 'o' { put(edit cells, at, cells[at], true) }
+fn random_occupants(edit rng: random.Rng, barrel_count: Size) -> List<u8> {
+  var chosen: List<u8> = ['@']
+  for _ in 0..barrel_count {
+    chosen.push(if rng.chance(0.5) { '$' } else { 'o' })
   }
 
+  chosen
+}
+
+pub fn walled(width: Size, height: Size, symbol_at: fn(Int, Int) -> u8) -> Text {
+  edge = "#".repeat(width + 2)
+  rows = List.filled_by(height, row => List.filled_by(width, column => symbol_at(row, column)))
+  "{edge}\n{rows.map(row => "#{row.utf8_lossy()}#\n").join("")}{edge}"
+}
+
+// Scatters a keeper and barrels over an empty room.
+pub fn furnished(edit rng: random.Rng, room: Str, barrel_count: Size) -> Text {
+  var cells = copy room.bytes
+  var empty = List.filled_by(room.size, at => at).filter(at => room[at] == ' ')
+  rng.shuffle(edit empty)
+  for i, symbol in random_occupants(edit rng, barrel_count) { cells[empty[i]] = symbol }
   cells.utf8_lossy()
+}
+
+// Returns the drawing at the start and after each of some random pushes, with marks that make those
+// a solution. That says how many pushes are enough, even in a level that's too large to solve.
+pub fn winning_line(edit rng: random.Rng, start: Str, pushes: Size) -> List<Text> {
+  var line: List<Text> = [start]
+  for _ in 0..pushes {
+    line.push(rng.choice(after_each_push(line[line.size - 1])) else break)
+  }
+
+  line.map(drawing => {
+    var cells = copy drawing.bytes
+    for at, symbol in line[line.size - 1].bytes {
+      if symbol is '$' | 'o' { put(edit cells, at, cells[at], true) }
+    }
+
+    cells.utf8_lossy()
+  })
+}
+
+// Moves a level to the bottom right of a larger drawing, which changes no answer. At the top left
+// is a sealed room of `spare` squares, with one barrel that's on its mark.
+pub fn in_far_corner(drawing: Str, width: Size, height: Size, spare: Size) -> Text {
+  rows = drawing.lines()
+  (top, left) = (height + 1 - rows.size, width + 1 - rows[0].size)
+  var dug = 0
+  walled(width, height, (row, column) => {
+    if row >= top and column >= left { return rows[row - top][column - left] }
+    dug += 1
+    if dug == 1 { '*' } else if dug <= spare { ' ' } else { '#' }
+  })
 }
 
 // Moves one bare mark to a random cell of floor, which often leaves the level with no solution.

@@ -73,3 +73,55 @@ test "a pause changes nothing" (seed: u64, handover: u8, pause: u8, limit: u8) {
   expect analyze(level.cellar, level.start, Limits { ..limits, pause: Int(pause) + 1 })
     == analyze(level.cellar, level.start, limits)
 }
+
+test "the answer is the model's in the last words of each size of bitboard" (
+  seed: u64,
+  is_altered: Bool,
+) {
+  var drawing = model.solvable_level(seed, 5, 4, 3)
+  if is_altered { drawing = model.with_a_mark_moved(drawing, seed) }
+  fewest = model.fewest_pushes(drawing)
+  for (width, height) in [(12, 5), (15, 8), (15, 16), (23, 32), (62, 62)] {
+    expect solution_of(model.in_far_corner(drawing, width, height, 1))
+        .map(moves => push_count(moves))
+      == fewest
+  }
+}
+
+test "the answer is the model's on the deep search's last spots and cells" (
+  seed: u64,
+  is_altered: Bool,
+  is_tall: Bool,
+) {
+  var drawing = model.solvable_level(seed, 5, 4, 3)
+  if is_altered { drawing = model.with_a_mark_moved(drawing, seed) }
+  (width, height) = if is_tall { (15, 31) } else { (31, 15) }
+  moved = model.in_far_corner(drawing, width, height, 256 - level_of(drawing).cellar.floor.size)
+  expect Plan.of(level_of(moved).cellar)?.points.size == 256
+  expect solution_of(moved, handover: 1).map(moves => push_count(moves))
+    == model.fewest_pushes(drawing)
+}
+
+test "the deep search finds a solution that's longer than any budget" {
+  drawing = """
+    #################################
+    ######       ################  ##
+    ##@    $ $ $                    #
+    ######       #################  #
+    ##  ##########################  #
+    #                               #
+    #  ##########################  ##
+    #  ##########################  ##
+    #                               #
+    ##  ##########################  #
+    ##  ##########################  #
+    #                               #
+    #  ##########################  ##
+    #  #########################    #
+    #                            ...#
+    ##  ########################    #
+    #################################
+    """
+  moves = solution_of(drawing, each(1, 1_000_000)) else panic("a solvable level wasn't solved")
+  expect model.is_solved_by(drawing, moves) and push_count(moves) == 101
+}
