@@ -4,14 +4,14 @@ set -eu
 
 workbook="$(dirname "$0")/../levels/workbook.txt"
 
-# These are the fewest pushes that the plain search finds by itself. A dash is where it gives up.
+# These are the fewest pushes that the plain search finds by itself, given 140 million states.
 set -- \
   16 21 37 9 26 43 19 2 8 27 20 23 18 22 18 11 12 16 33 19 14 24 14 27 30 30 20 34 29 40 \
-  19 38 31 20 8 17 29 - 29 - 26 21 27 21 18 27 29 20 - - 18 32 13 24 26 26 23 36 45 21
+  19 38 31 20 8 17 29 25 29 36 26 21 27 21 18 27 29 20 30 24 18 32 13 24 26 26 23 36 45 21
 "$PROGRAM" solve "$workbook" > out
 test "$(grep -c '^Solved in' out)" = $#
 for pushes in $(awk '/^Solved in/ { print $3 }' out); do
-  test "$1" = - || test "$1" = "$pushes"
+  test "$1" = "$pushes"
   shift
 done
 
