@@ -81,6 +81,8 @@ pub fn DeepSearch.advance(edit self) -> Ending? {
     (i, edit expander) => expander.run(@chart, @snares, @tree, @shards[i], @estimate)
   )
   if @expanders.first_where(expander => expander.solved is not none)?.solved is some(link) {
+    // Every lower estimate has been ruled out, so a shorter solution means that a bound is wrong.
+    if @tree.pushes(link) != @estimate { panic("a solution's length isn't the search's estimate") }
     return :found(link)
   }
 
