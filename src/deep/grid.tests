@@ -53,3 +53,13 @@ test "only a chokepoint can split an area" (seed: u64) {
     if not rest.is_empty() { expect Grid.only(rest.lowest()).flood(rest) == rest }
   }
 }
+
+test "a run ends at the last free cell, from anywhere on the floor" (seed: u64, way: Way) {
+  var rng = random.new(seed)
+  free = random_floor(edit rng, each(0.8, 1.0))
+  for start in members(free) {
+    var end = start
+    while free.has(ahead(end, way)) { end = ahead(end, way) }
+    expect free.end_of_run(start, way) == end
+  }
+}

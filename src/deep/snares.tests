@@ -5,10 +5,12 @@ import /src/search { Search }
 import ./placement { Placement }
 
 test "a push is caught exactly when the pattern book would catch it" (seed: u64) {
-  drawing = model.solvable_level(seed, 4, 4, 4)
+  // A tall level is laid on its side in the Grid.
+  small = model.solvable_level(seed, 4, 4, 4)
+  drawing = if each(false, true) { model.in_far_corner(small, 6, 17, 1) } else { small }
   level = level_of(drawing)
   plan = Plan.of(level.cellar) else panic("it doesn't fit")
-  board = Board<1>(level.cellar)
+  board = Board<2>(level.cellar)
   var plain = Search.new(board, board.state(level.start)), snares = Snares()
   while plain.run(1_000_000) is :found(_) {}
   for pattern in plain.book.patterns { snares.add(plan, board.layout, pattern) }
