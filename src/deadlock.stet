@@ -62,9 +62,7 @@ pub fn has_every_live_square<n>(board: Board<n>, live: Squares<n>) -> Bool {
   claim if result { game.is_live(board, live) }
 
   steps = board.layout.steps()
-  for i, step in steps {
-    invariant every k in 0..i { game.has_no_way_in(board, live, steps[k]) }
-
+  for step in steps {
     if not live.has_all(Squares.between(board.floor, live, step).intersection(board.floor)) {
       return false
     }
@@ -116,6 +114,7 @@ fn Prover.can_clear<n>(edit self, zone: Squares<n>, start: State<n>) -> Bool {
   prove every real: State<n> { not is_seen(@seen, real) }
   var state = start
   loop {
+    // Nothing that's been seen is won, and each way on from it is seen, queued or this state.
     invariant @board == old @board and has_no_win(@board, @seen) and @has_no_way_out(state)
     invariant (@seen.size == 0 and state == start) or has_seen_all(@board, @seen, start)
 
@@ -148,11 +147,7 @@ inline fn Prover.visit<n>(edit self, zone: Squares<n>, state: State<n>) {
       if is_seen(@seen, before) and is_move(@board, before, after) { @accounts_for(after) }
     }
   } by {
-    if is_seen(old @seen, before) {
-      prove (old self).accounts_for(after) or stands_for(state, after)
-      prove game.is_legal(@board, after)
-      prove if stands_for(state, after) { reach.holds(after.keeper) }
-    } else {
+    if not is_seen(old @seen, before) {
       follows_a_real_move(
         @board,
         @live,
@@ -279,7 +274,6 @@ inline fn queue_pushes<n>(
   movable = Squares.between(reach, free, step).intersection(barrels.all())
   var rest = movable
   while not rest.is_empty() {
-    invariant keeps_turns((old pending).items(), pending.items())
     invariant every s in 0..64 * n {
       if movable.holds(s) and not rest.holds(s) {
         is_queued(pending.items(), live, free, before, s, step, barrels.kind_at(s))
@@ -310,7 +304,6 @@ inline fn queue_push<n>(
 
   var to = from
   while free.has(to + step) {
-    invariant keeps_turns((old pending).items(), pending.items()) and (kind is :lying or to == from)
     invariant every end in 0..64 * n {
       if can_roll(free, from, step, end) and live.holds(end) {
         has_turn(pending.items(), before, from, end) or can_roll(free, to, step, end)

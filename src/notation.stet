@@ -26,11 +26,7 @@ pub fn format(moves: [Move]) -> Text {
   claim result.bytes == letters_for(moves)
 
   var text = ""
-  for at, move in moves {
-    invariant text.bytes == letters_for(moves[..at])
-
-    text.push_char(letter_of(move))
-  }
+  for move in moves { text.push_char(letter_of(move)) }
 
   text
 }

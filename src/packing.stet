@@ -77,7 +77,6 @@ inline fn Writer.put_all<n>(edit self, squares: Squares<n>, edit keys: List<u64>
   claim every s in 0..64 * n { squares.holds(s) == @has_put(old @fields.size, s) }
 
   for i, word in squares.words {
-    invariant @follows(old self, keys) and if fits { @is_faithful(keys) }
     invariant @fields.size == old @fields.size + squares.words[..i].sum(each => each.count_ones())
     invariant every s in 0..64 * n {
       (s < 64 * i and squares.holds(s)) == @has_put(old @fields.size, s)

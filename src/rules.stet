@@ -62,6 +62,7 @@ fn Position.landing(self, cellar: Cellar, from: Point, kind: Kind, direction: Di
   var to = from.next(direction)
   if not @is_free(cellar, to) { return none }
   while kind is :lying and @is_free(cellar, to.next(direction)) {
+    // The barrel has crossed only free floor so far.
     invariant @is_free(cellar, to) and is_ahead(from, direction, to)
     invariant @is_clear_between(cellar, from, direction, to)
 

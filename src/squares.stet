@@ -252,18 +252,7 @@ pub proof fn covers_each_word<n>(whole: Squares<n>, part: Squares<n>, i: Int) {
     if has_bit(part.words[i], k) { has_bit(whole.words[i], k) }
   } by {
     prove part.holds(64 * i + k)
-    prove whole.holds(64 * i + k)
   }
-
-  covered_word(part.words[i], whole.words[i])
-}
-
-proof fn covered_word(part: u64, whole: u64) {
-  require every k in 0..64 {
-    if has_bit(part, k) { has_bit(whole, k) }
-  }
-
-  claim part & ~whole == 0 by bits
 }
 
 pub spec fn Squares.touches<n>(self, square: Int, stride: Step) -> Bool {

@@ -147,10 +147,6 @@ inline fn Grid.used_rows(self) -> u16 { masks.bitmask_x16(k => @rows[k] != 0) }
 pub inline fn Grid.is_empty(self) -> Bool {
   claim result == every c in 0..512 { not @holds(c) }
 
-  prove every row in 0..16 {
-    @rows[row] == 0 or @holds(32 * row + @rows[row].trailing_zeros())
-  }
-
   @used_rows() == 0
 }
 
@@ -239,9 +235,6 @@ inline fn Grid.run_right(self, free: Grid) -> Grid {
 
   prove every row in 0..16 {
     if free.covers(self) { @rows[row] & ~free.rows[row] == 0 }
-  } by {
-    stray = (@rows[row] & ~free.rows[row]).trailing_zeros()
-    prove if @holds(32 * row + stray) { free.holds(32 * row + stray) }
   }
 
   by_row(k => fill_runs(@rows[k], free.rows[k]))
@@ -307,10 +300,6 @@ inline fn Grid.spread(self, free: Grid) -> Grid {
   } by {
     prove every c in 0..512 {
       if near.holds(c) { area.holds(c) }
-    }
-
-    prove every c in 0..512 {
-      if filled.holds(c) { area.holds(c) }
     }
   }
 

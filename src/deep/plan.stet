@@ -46,8 +46,6 @@ pub fn Plan.of(cellar: Cellar) -> Plan? {
 
   var mark_count = 0
   for spot, i in List.filled_by(points.size, i => i).sorted_by(i => cells[i]) {
-    invariant plan.floor.is_inside()
-
     plan.floor.add(cells[i])
     plan.points.push(points[i])
     (plan.cells[spot], plan.spots[cells[i]]) = (u16(cells[i]), u8(spot))

@@ -95,7 +95,6 @@ pub inline fn Scene.keeper_after(self, push: Push) -> Cell {
       )
     }
 
-    prove @free_after(push).covers(known)
     walks.head_start_changes_nothing(full, push.from, known.squares(), flooded.squares(), free, 32)
   }
 

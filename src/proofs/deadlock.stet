@@ -167,7 +167,6 @@ proof fn follows_a_real_move<n>(
     or not game.are_within(after.barrels, live)
 
   (from, step) = (after.keeper, after.keeper - before.keeper)
-  prove game.is_legal(board, before) and game.is_legal(board, after) and board.layout.is_step(step)
   prove after.barrels == before.barrels
     or any to in 0..64 * n { game.is_push(board, before, after, to) }
   if not barrels.holds(from) {
@@ -179,8 +178,6 @@ proof fn follows_a_real_move<n>(
       if game.is_push(board, before, after, to) { is_awaited(expanded, pending, after) }
     } by {
       game.rolls_past_fewer_barrels(board.free(before.barrels), free, from, step, to)
-      prove is_queued(pending, live, free, number, from, step, barrels.kind_at(from))
-      prove live.holds(to) and (barrels.kind_at(from) is :lying or to == from + step)
       prove has_turn(pending, number, from, to)
       prove every turn in pending {
         if turn.from == from and (if turn.to is some(end) { end == to } else { true }) {
@@ -198,9 +195,6 @@ proof fn cannot_be_solved<n>(prover: Prover<n>, real: State<n>, moves: Size) {
   require prover.accounts_for(real)
   decreases moves
   claim not game.can_be_solved(prover.board, real, moves)
-
-  prove not is_awaited(prover.expanded, prover.pending.items(), real)
-  prove not game.is_solved(prover.board, real)
 
   if moves > 0 {
     prove every next: State<n> {

@@ -123,8 +123,6 @@ pub proof fn stays_stranded<n>(
   claim if are_within(after.barrels, live) { are_within(before.barrels, live) }
 
   (from, step) = (after.keeper, after.keeper - before.keeper)
-  prove is_legal(board, before) and is_legal(board, after) and board.layout.is_step(step)
-  prove has_no_way_in(board, live, step)
   prove every to in 0..64 * n {
     if is_push(board, before, after, to) and are_within(after.barrels, live) {
       are_within(before.barrels, live)

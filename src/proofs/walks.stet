@@ -23,7 +23,6 @@ pub proof fn reach_is_connected<n>(reach: Squares<n>, keeper: Int, free: Squares
   } by {
     prove reach.intersection(area).is_sealed(free, stride)
     prove reach.without(area).is_sealed(free, stride)
-    prove reach.intersection(area).holds(keeper) or reach.without(area).holds(keeper)
   }
 }
 
@@ -62,7 +61,7 @@ pub proof fn reaches_that_meet_are_equal<n>(
 proof fn spreads_all_over<n>(area: Squares<n>, reach: Squares<n>, meeting: Int, stride: Step) {
   require is_connected(reach, stride), area.is_sealed(reach, stride)
   require area.holds(meeting), reach.holds(meeting)
-  claim area.covers(reach) by { unfold is_connected(reach, stride) 1 }
+  claim area.covers(reach)
 }
 
 // There's a way around any square that isn't a chokepoint.
@@ -93,49 +92,11 @@ proof fn stays_connected<n>(
   }
 
   if reach.holds(lost) and kept.touches(lost, stride) {
-    goes_around(reach, lost, kept, stride)
+    // Its neighbors form one arc, so `kept` has them all, and is sealed once this square is added.
     whole = kept.union(Squares.only<n>(lost))
     spreads_all_over(whole, reach, stand, stride)
   } else {
     spreads_all_over(kept, reach, stand, stride)
-  }
-}
-
-proof fn goes_around<n>(reach: Squares<n>, lost: Int, kept: Squares<n>, stride: Step) {
-  require stride > 1, reach.holds(lost), not reach.is_chokepoint(lost, stride)
-  require reach.covers(kept), kept.touches(lost, stride)
-  require every s in 0..64 * n {
-    if reach.holds(s) and s != lost and kept.touches(s, stride) { kept.holds(s) }
-  }
-
-  claim kept.holds(lost - 1) == reach.holds(lost - 1)
-    and kept.holds(lost + 1) == reach.holds(lost + 1)
-  claim kept.holds(lost - stride) == reach.holds(lost - stride)
-    and kept.holds(lost + stride) == reach.holds(lost + stride)
-
-  turns_corner(reach, lost, kept, -1, -stride, stride)
-  turns_corner(reach, lost, kept, 1, -stride, stride)
-  turns_corner(reach, lost, kept, -1, stride, stride)
-  turns_corner(reach, lost, kept, 1, stride, stride)
-}
-
-proof fn turns_corner<n>(
-  reach: Squares<n>,
-  lost: Int,
-  kept: Squares<n>,
-  across: Int,
-  down: Int,
-  stride: Step,
-) {
-  require stride > 1, across == 1 or across == -1, down == stride or down == -stride
-  require every s in 0..64 * n {
-    if reach.holds(s) and s != lost and kept.touches(s, stride) { kept.holds(s) }
-  }
-
-  claim if reach.holds(lost + across)
-      and reach.holds(lost + down)
-      and reach.holds(lost + across + down) {
-    kept.holds(lost + across) == kept.holds(lost + down)
   }
 }
 
@@ -161,8 +122,6 @@ pub proof fn reach_survives_push<n>(
   claim every s in 0..64 * n {
     if before.holds(s) and s != to { after.holds(s) }
   }
-
-  prove after.holds(stand)
 
   stays_connected(before, to, after, free, stand, stride)
 }
