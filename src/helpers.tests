@@ -1,6 +1,36 @@
+import ./deep/chart { Chart }
+import ./deep/placement { Placement }
+import ./deep/plan { Plan }
 import ./levels { Level }
 
 pub fn level_of(drawing: Str) -> Level {
   [level] = levels.parse(drawing) else panic("expected one level")
   level
 }
+
+pub fn chart_of(drawing: Str) -> Chart {
+  level = level_of(drawing)
+  plan = Plan.of(level.cellar) else panic("it doesn't fit")
+  Chart.of(plan, Placement.of(plan, level.start)) else panic("it has no chart")
+}
+
+// This takes 300 pushes, which is more than the deep search counts for any one barrel.
+pub const long_haul = """
+  #################################
+  ######         ##############  ##
+  ##@    $ $ o                   ##
+  ######         ############### ##
+  ##  ##########################  #
+  ##                              #
+  ## ##############################
+  #  ##########################  ##
+  #                              ##
+  ############################## ##
+  ##  ##########################  #
+  ##                              #
+  ## ##############################
+  #  #########################    #
+  #                            ...#
+  ############################    #
+  #################################
+  """

@@ -1,4 +1,4 @@
-import ./helpers { level_of }
+import ./helpers { level_of, long_haul }
 import ./model
 import ./notation
 import ./levels
@@ -103,25 +103,6 @@ test "the answer is the model's on the deep search's last spots and cells" (
 }
 
 test "the deep search finds a solution that's longer than any budget" {
-  drawing = """
-    #################################
-    ######         ##############  ##
-    ##@    $ $ o                   ##
-    ######         ############### ##
-    ##  ##########################  #
-    ##                              #
-    ## ##############################
-    #  ##########################  ##
-    #                              ##
-    ############################## ##
-    ##  ##########################  #
-    ##                              #
-    ## ##############################
-    #  #########################    #
-    #                            ...#
-    ############################    #
-    #################################
-    """
-  moves = solution_of(drawing, each(1, 1_000_000)) else panic("a solvable level wasn't solved")
-  expect model.is_solved_by(drawing, moves) and push_count(moves) == 300
+  moves = solution_of(long_haul, each(1, 1_000_000)) else panic("a solvable level wasn't solved")
+  expect model.is_solved_by(long_haul, moves) and push_count(moves) == 300
 }

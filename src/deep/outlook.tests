@@ -1,12 +1,5 @@
-import /src/helpers { level_of }
+import /src/helpers { chart_of, level_of, long_haul }
 import /src/model
-import ./plan { Plan }
-
-fn chart_of(drawing: Str) -> Chart {
-  level = level_of(drawing)
-  plan = Plan.of(level.cellar) else panic("it doesn't fit")
-  Chart.of(plan, Placement.of(plan, level.start)) else panic("it has no chart")
-}
 
 fn is_allowed(chart: Chart, drawing: Str, budget: Budget?) -> Bool {
   placement = Placement.of(chart.plan, level_of(drawing).start)
@@ -67,4 +60,19 @@ test "every position is allowed the pushes that the model needs, or more" (seed:
     expect is_allowed(chart, position, i16(pushes)) and is_allowed(chart, position, i16(pushes + 1))
     expect is_allowed(chart, position, none)
   }
+}
+
+test "with no budget, no solution is too long" {
+  expect is_allowed(chart_of(long_haul), long_haul, none)
+}
+
+test "with no budget, a barrel may go far out of its way and come back" {
+  drawing = """
+    #################################
+    ###########################     #
+    #@*                             #
+    ########################### $.  #
+    #################################
+    """
+  expect model.fewest_pushes(drawing) == 53 and is_allowed(chart_of(drawing), drawing, none)
 }

@@ -38,3 +38,11 @@ test "it agrees with the plain pairing, through a series of changes" (
   _ = pairing.raise(0, by_mark(k => max(before[k], other[k])))
   expect min(pairing.total, far) == plain_total(pairing.costs[..count])
 }
+
+test "sixteen barrels at the highest cost still have a pairing" {
+  var pairing = Pairing(16), rests = [[i16(0); 16]; 16]
+  pairing.reset(_ => [0; 16])
+  for barrel in 0..16 { expect pairing.replace(barrel, [max_cost; 16]) }
+  pairing.find_rests(edit rests)
+  expect pairing.total == 16 * max_cost and rests == [[15 * max_cost; 16]; 16]
+}

@@ -1,12 +1,5 @@
-import /src/helpers { level_of }
+import /src/helpers { chart_of, level_of }
 import /src/model
-import ./plan { Plan }
-
-fn chart_of(drawing: Str) -> Chart {
-  level = level_of(drawing)
-  plan = Plan.of(level.cellar) else panic("it doesn't fit")
-  Chart.of(plan, Placement.of(plan, level.start)) else panic("it has no chart")
-}
 
 test "a position that takes the plain search six million states is refuted at once" {
   drawing = """
