@@ -3,6 +3,7 @@ import ./helpers { level_of }
 import ./levels
 import ./model
 import ./notation
+import ./report
 import ./walking
 
 test "the fatal push is the first after which the model finds no solution" (seed: u64) {
@@ -25,5 +26,9 @@ test "the fatal push is the first after which the model finds no solution" (seed
   if fatal is some(push) {
     some((_, :solved(rescue))) = review.before else panic("no way out was given")
     expect model.is_solved_by(line[push - 1], notation.format(rescue))
+
+    // What's printed joins that to the moves before the fatal push, which no referee replays.
+    printed = report.line_of_play(level.cellar, moves, review)
+    expect model.is_solved_by(line[0], printed.lines().last() else panic("nothing was printed"))
   }
 }

@@ -126,6 +126,7 @@ pub fn is_solution(cellar: Cellar, start: Position, moves: [Move]) -> Bool {
 // Returns none if the move is illegal.
 fn after_move(cellar: Cellar, take position: Position, move: Move) -> Position? {
   claim (result is not none) == (old position).allows(cellar, move)
+  claim if result is some(next) { next.keeper == (old position).keeper.next(move.direction) }
 
   position.play(cellar, move) catch _ { return none }
   position
