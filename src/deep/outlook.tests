@@ -65,14 +65,3 @@ test "every position is allowed the pushes that the model needs, or more" (seed:
 test "with no budget, no solution is too long" {
   expect is_allowed(chart_of(long_haul), long_haul, none)
 }
-
-test "with no budget, a barrel may go far out of its way and come back" {
-  drawing = """
-    #################################
-    ###########################     #
-    #@*                             #
-    ########################### $.  #
-    #################################
-    """
-  expect model.fewest_pushes(drawing) == 53 and is_allowed(chart_of(drawing), drawing, none)
-}

@@ -39,3 +39,16 @@ test "every game is won where the model wins, and the whole game only there" (se
     }
   }
 }
+
+test "a barrel may go far out of its way and come back" {
+  drawing = """
+    #################################
+    ###########################     #
+    #@*                             #
+    ########################### $.  #
+    #################################
+    """
+  chart = chart_of(drawing)
+  expect model.fewest_pushes(drawing) == 53
+  expect not is_refuted(chart, Placement.of(chart.plan, level_of(drawing).start), 16_000)
+}
