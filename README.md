@@ -71,28 +71,48 @@ the same on any number of cores, and `STET_CORES` limits them.
 
 On four cores, the sixty levels of levels/workbook.txt take about 6 seconds and 80 MB. The plain
 search alone takes minutes and 885 MB, and leaves four undecided. About one such level in 300 still
-takes from 5 to 25 seconds, and so do a few reviews in a hundred, or longer.
+takes from 5 to 25 seconds, and so do a few reviews in a hundred, or longer. A level may also stay
+undecided though it can be solved: one in 1,600 did, and reaching the limit can take over a minute.
 
 ## What's proved, checked and tested
 
-**Proved**
-- In the referee (src/rules.stet), an upright barrel moves one square, and a lying one until it's
-  stopped. Nothing passes through or ends up in a wall or a barrel, and no barrel is lost or gained.
-- A pattern is made only from an arrangement whose easier game was played and lost. That the game is
-  played correctly, and that losing it means the real level is lost, are only tested.
-- The flood's carry trick is right for any word, and its shifts for any bitboard of two words. The
-  flood as a whole is only tested.
+**Proved,** for each size of bitboard that's used. The longer proofs are in src/proofs/.
+- **The referee** (src/rules.stet) allows exactly the legal moves. An upright barrel moves one square,
+  and a lying one until it's stopped. Nothing passes through or ends up in a wall or a barrel, and no
+  barrel is lost or gained. It accepts a solution exactly when each move is legal in turn and every
+  barrel ends on a mark.
+- **The letters** under "Solved in" are the solution's moves. That main prints that text is only tested.
+- **Every deadlock pattern is hopeless.** No moves solve a position that it matches, wherever the
+  other barrels are, and the plain search is given a pattern only for a state that matches it. That's
+  proved for the rules as src/proofs/game.stet states them on bitboards. That those allow every move
+  that the referee does is only tested.
+- **The deep search** uses a pattern only after a push that matches its own copy of it. Making that
+  copy is only tested.
+- **Both floods** find exactly the floor that can be walked to. The short flood after a push gives the
+  same answer as a full one, if it's given the old reach and a legal push. That the searches give it
+  those is only tested.
+- **States.** The plain search puts two keepers on the same square exactly when only a walk separates
+  them. Unpacking a key gives back the state, if that has the level's numbers of barrels. Its table
+  finds only an equal key, and the deep search's only a state with the same keeper and barrels.
 
-**Checked on every run**
+**Checked on every run,** which stops if a check fails
 - The referee replays each solution, walking included, before the solver returns it.
+- No mark is on a dead square, and no push leads from a dead square to a live one.
+- A deep solution has exactly as many pushes as the bounds said it needs. That catches only some
+  bounds that are too high, and nothing at run time catches a wrong "Hopeless" from a search.
 
-**Only tested,** mostly against a slow model that plays on the text of small random levels
-- No solution has fewer pushes, and nothing that can be solved is called hopeless.
-- States count as one exactly when only a walk separates them.
-- The push that `review` blames is the first fatal one, and the way into each trap is legal.
-- Reading levels, writing moves, and the drawings.
-- The deep search needs as few pushes as the plain one, and none of its bounds rules out a solution.
+**Only tested**
+- No solution has fewer pushes, and nothing that can be solved is called hopeless. Both searches meet
+  a slow model on small random levels, also when those lie in the far corner of the largest boards.
+  The deep search meets the plain one on larger levels, up to its limits of size (levels/limits.txt),
+  on a solution of 300 pushes, and on all of the workbook.
+- No bound or subgame rules out a solution. That's tried on every position of small levels, and along
+  known solutions with up to 16 barrels on 256 squares.
+- The searches list every push, leave out none that they need, and store no state twice.
+- The push that `review` blames is the first fatal one. Its mended line and the way into each trap
+  are legal.
+- Reading levels and moves, and the drawings.
 - Pausing a search, or running it on one core, changes nothing.
-- Five million states of a level with 11 barrels fit in 250 MB.
+- Five million states fit in 250 MB, with 11 barrels in the deep search and 17 in the plain one.
 
 Run the scripts with `stet test --thorough --scripts`. They take minutes in an unoptimized build.
