@@ -93,7 +93,8 @@ undecided though it can be solved: one in 1,600 did, and reaching the limit can 
   those is only tested.
 - **States.** The plain search puts two keepers on the same square exactly when only a walk separates
   them. Unpacking a key gives back the state, if that has the level's numbers of barrels. Its table
-  finds only an equal key, and the deep search's only a state with the same keeper and barrels.
+  finds only an equal key, and the deep search's only a state with the same keeper and barrels,
+  given that no two barrels share a square.
 
 **Checked on every run,** which stops if a check fails
 - The referee replays each solution, walking included, before the solver returns it.

@@ -59,7 +59,7 @@ pub fn Prover.new<n>(board: Board<n>, live: Squares<n>) -> Prover<n> {
 }
 
 pub fn has_every_live_square<n>(board: Board<n>, live: Squares<n>) -> Bool {
-  claim if result { game.is_live(board, live) }
+  claim result == game.is_live(board, live)
 
   steps = board.layout.steps()
   for step in steps {

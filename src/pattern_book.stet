@@ -75,6 +75,7 @@ pub fn PatternBook.learn<n>(edit self, state: State<n>, square: Int) -> Int? {
   if @acquittals[slot] == hashed { return none }
   if @patterns.find_where(known => known.matches(suspect)) is some(number) { return number }
 
+  // allow(slow-guard): checking where the keeper stands is one pass over a bitboard.
   pattern = @prover.find_pattern(suspect) else {
     @acquittals[slot] = hashed
     return none

@@ -29,6 +29,20 @@ pub inline fn Scene.new(plan: Plan, placement: Placement) -> Scene {
 
 // Has only the first `count` barrels, on part of the floor.
 pub inline fn Scene.with_some(plan: Plan, floor: Grid, placement: Placement, count: Int) -> Scene {
+  claim every c in 0..512 {
+    result.barrels.holds(c) == any b in 0..count { plan.cell(placement.spots[b]) == c }
+  }
+
+  claim every c in 0..512 {
+    result.lying.holds(c) == any b in 0..count {
+      plan.cell(placement.spots[b]) == c and placement.tilt(b) == 1
+    }
+  }
+
+  claim every c in 0..512 {
+    result.free.holds(c) == (floor.holds(c) and not result.barrels.holds(c))
+  }
+
   spec keeper = plan.cell(placement.keeper)
   claim if floor.is_inside() and result.free.holds(keeper) {
     result.reach.squares().is_reach_of(keeper, result.free.squares(), 32)
