@@ -124,6 +124,24 @@ test "review doesn't blame a push unless the level could be solved before it" wi
   })
 }
 
+test "review still finds the lost push after its deadlock has been pushed apart" with scenarios {
+  level = """
+    #########
+    #    #  #
+    #     $@#
+    # .#.$.##
+    ##    # #
+    ##*$    #
+    #    #  #
+    #########
+    """
+  with_tool(() => {
+    lost = run_command("review - ulDlD --max-states 50", input: level)
+    expect lost.exit_code == 1 and lost.stdout.contains("lost by push 2 (move 5)")
+    expect run_command("review - ulDlDlddrU --max-states 50", input: level) == lost
+  })
+}
+
 test "review finishes a line that can still be won, from where the keeper stands" with scenarios {
   with_tool(() => {
     rest = "After these moves:\nSolved in 1 push and 2 moves (2 states):\nrR\n"
