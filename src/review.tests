@@ -32,3 +32,16 @@ test "the fatal push is the first after which the model finds no solution" (seed
     expect model.is_solved_by(line[0], printed.lines().last() else panic("nothing was printed"))
   }
 }
+
+test "playing on never changes the review of a lost line, even with no room to search" (seed: u64) {
+  level = level_of(model.solvable_level(seed, 6, 5, 4))
+  limits = Limits { states: 1 }
+  for trap in solver.analyze(level.cellar, level.start, Limits { states: 300, traps: 30 }).traps {
+    lost = review_line(level.cellar, level.start, trap.way_in, limits)
+    if lost.analysis.verdict is not :hopeless(_) { continue }
+    for drawing in model.after_each_push(levels.draw(level.cellar, trap.position).join("\n")) {
+      onward = walking.moves_through(level.cellar, trap.position, [level_of(drawing).start])
+      expect review_line(level.cellar, level.start, trap.way_in + onward, limits) == lost
+    }
+  }
+}
