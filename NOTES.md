@@ -39,6 +39,10 @@ SPEC.md leaves these open. Each has the answer that the program takes today.
   a sample of the later ones.
 - "Every way on was tried" may mean every way to play a few barrels that lose by themselves. The
   count of states leaves those games out, and starts again when the deep search takes over.
+- `review` looks after each push for a dead square, a pattern around the barrel that moved, or
+  barrels that can't each get to a mark. If it sees one, the moves after that change nothing, so long
+  as they're legal. If it sees none, it searches from the line's end, and may be undecided there even
+  though a shorter line is found to be lost.
 - If `review` can't decide the position before a hopeless one, it says "perhaps sooner". If the
   moves leave the level solvable, it prints the rest of a solution.
 - Rows, columns, lines, levels, moves and pushes are numbered from 1 in all that's printed.

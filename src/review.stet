@@ -14,22 +14,17 @@ pub data Review { stage: Stage, analysis: Analysis, before: (Stage, Verdict)? = 
 
 pub fn review_line(cellar: Cellar, start: Position, moves: [Move], limits: Limits) -> Review {
   (stages, end) = replay(cellar, start, moves)
-  var analysis = solver.analyze(cellar, end.position, limits)
-  if analysis.verdict is not :hopeless(_) { return Review { stage: end, analysis } }
 
-  // No push can save a hopeless position, so the hopeless stages are the last ones. Skip back over
-  // those that show it at a glance.
-  var low = 0, high = stages.size - 1, before: (Stage, Verdict)? = none
-  while high > 0 {
-    glance = solver.analyze(cellar, stages[high - 1].position, Limits { ..limits, states: 1 })
-    if glance.verdict is not :hopeless(_) { break }
-    (high, analysis) = (high - 1, glance)
-  }
+  // A later push can hide a deadlock, so the line is followed from its start.
+  (last, outcome) = solver.first_obvious_loss(cellar, stages.map(stage => stage.position))
+    else (stages.size - 1, solver.analyze(cellar, end.position, limits))
+  if outcome.verdict is not :hopeless(_) { return Review { stage: end, analysis: outcome } }
 
-  // The fatal push is usually close, and earlier stages take longer, so the strides start small.
-  glanced = high
+  // No push can save a hopeless position, so the hopeless stages are the last ones. The fatal push
+  // is usually close, and earlier stages take longer, so the strides start small.
+  var low = 0, high = last, analysis = outcome, before: (Stage, Verdict)? = none
   while low < high {
-    stride = max((glanced - high) / 2, 1)
+    stride = max((last - high) / 2, 1)
     middle = max((low + high) / 2, high - stride)
     probe = solver.analyze(cellar, stages[middle].position, limits)
     if probe.verdict is :hopeless(_) {

@@ -13,7 +13,7 @@ pub type StateLimit = Int where 1 <= it <= state_table.max_states
 
 pub type Ending = found(StateId) | exhausted | over_limit
 
-// Why the start is hopeless, when that shows without a search.
+// Why a state is hopeless, when that shows without a search.
 pub type Obstacle = stranded(square: Int, kind: Kind) | deadlocked(pattern: Int) | unpairable
 
 // How often a push ran into a pattern, and the soonest that one did: after `pushes`, from `before`.
@@ -102,6 +102,15 @@ pub fn Search.run_until<n>(edit self, pause: Int, limit: StateLimit) -> Ending? 
 pub fn Search.examine<n>(edit self, state: State<n>, square: Int) -> Int? {
   if not @bound.live.has(square) { return none }
   @book.find(state, square) else @book.learn(state, square)
+}
+
+// Returns why a push to the square has lost the level, if that shows without a search. Like
+// `examine`, this is for a search that won't be run.
+pub fn Search.obstacle_after<n>(edit self, state: State<n>, square: Int) -> Obstacle? {
+  if not @bound.live.has(square) { return :stranded(square, state.barrels.kind_at(square)) }
+  if @examine(state, square) is some(pattern) { return :deadlocked(pattern) }
+  if @bound.measure(state.barrels) is none { return :unpairable }
+  none
 }
 
 // Returns the states from the start to this one, each a push after the last.

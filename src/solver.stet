@@ -7,7 +7,7 @@ import ./deep/placement { Placement }
 import ./deep/plan { Plan }
 import ./deep/scout { Scout }
 import ./rules { Cellar, Kind, Move, Point, Position }
-import ./search { Search, Sighting, StateLimit }
+import ./search { Obstacle, Search, Sighting, StateLimit }
 import ./walking
 
 // How much memory the states may take, if their number isn't limited.
@@ -51,6 +51,25 @@ pub fn analyze(cellar: Cellar, start: Position, limits: Limits) -> Analysis {
   claim if result.verdict is :solved(moves) { rules.is_solution(cellar, start, moves) }
 
   finish(begin(cellar, start, limits), cellar, start)
+}
+
+// Finds the first of some positions that's hopeless at a glance, and returns its index and its
+// analysis. Each has to be one push after the last.
+pub fn first_obvious_loss(cellar: Cellar, line: [Position]) -> (Int, Analysis)? {
+  // This looks at so few states that the largest bitboard can serve for every level.
+  board = Board<64>(cellar)
+  var state = board.state(line[0]), at = 0
+  var plain = Search.new(board, state)
+  var obstacle = plain.obstacle
+  while obstacle is none {
+    at += 1
+    before = replace(edit state, board.state(try line.get(at)))
+    landing = state.barrels.all().without(before.barrels.all()).lowest()
+    obstacle = plain.obstacle_after(state, landing)
+  }
+
+  verdict = Verdict.hopeless(reason(plain, obstacle))
+  (at, Inquiry { plain, limit: 1, traps: 0 }.analysis(cellar, line[0], verdict))
 }
 
 // An analysis that's done, or else paused on a bitboard of one of these sizes.
@@ -134,7 +153,7 @@ fn Inquiry.run<n>(edit self, cellar: Cellar, start: Position, pause: Int) -> Ver
   } else {
     match try @plain.run_until(pause, @limit) {
       :found(id) => positions_after(@plain.board, @plain.path_to(id))
-      :exhausted => return :hopeless(reason(@plain))
+      :exhausted => return :hopeless(reason(@plain, @plain.obstacle))
       :over_limit => return :undecided
     }
   }
@@ -201,8 +220,8 @@ fn positions_after<n>(board: Board<n>, path: [State<n>]) -> List<Position> {
   path[1..].map(state => board.position(state))
 }
 
-fn reason<n>(search: Search<n>) -> Reason {
-  obstacle = search.obstacle else return :exhausted
+fn reason<n>(search: Search<n>, found: Obstacle?) -> Reason {
+  obstacle = found else return :exhausted
   match obstacle {
     :stranded(square, kind) => :stranded(search.board.layout.point(square), kind)
     :deadlocked(number) => :deadlocked(deadlock_of(search.board, search.book.patterns[number]))
