@@ -75,20 +75,9 @@ fn Position.landing(self, cellar: Cellar, from: Point, kind: Kind, direction: Di
 pub fn Position.play(edit self, cellar: Cellar, move: Move) {
   claim succeeds == (old self).allows(cellar, move)
   claim if fails { self == old self }
-  claim if succeeds { @keeper == (old @keeper).next(move.direction) }
-  claim if not move.is_push { @barrels == old @barrels }
+  claim if succeeds { (old self).leads_to(cellar, move, self) }
 
-  // A push moves the barrel that's ahead to where it lands, and leaves the others alone.
-  claim if succeeds and move.is_push {
-    (old @barrels).get(@keeper) is some(kind)
-      and (old self).landing(cellar, @keeper, kind, move.direction) is some(to)
-      and @barrels.get(to) == kind
-  }
-
-  claim every point, kind in old @barrels { point == @keeper or @barrels.get(point) == kind }
-
-  // No barrel is lost or gained, and nothing ends up inside a wall or a barrel.
-  claim @barrels.size == (old @barrels).size
+  // Nothing ends up inside a wall or a barrel.
   claim every point, _ in @barrels { cellar.floor.has(point) or (old @barrels).has(point) }
   claim if succeeds { cellar.floor.has(@keeper) and not @barrels.has(@keeper) }
 
@@ -126,7 +115,7 @@ pub fn is_solution(cellar: Cellar, start: Position, moves: [Move]) -> Bool {
 // Returns none if the move is illegal.
 fn after_move(cellar: Cellar, take position: Position, move: Move) -> Position? {
   claim (result is not none) == (old position).allows(cellar, move)
-  claim if result is some(next) { next.keeper == (old position).keeper.next(move.direction) }
+  claim if result is some(next) { (old position).leads_to(cellar, move, next) }
 
   position.play(cellar, move) catch _ { return none }
   position
@@ -143,6 +132,19 @@ spec fn Position.allows(self, cellar: Cellar, move: Move) -> Bool {
   ahead = @keeper.next(move.direction)
   if not move.is_push { return @is_free(cellar, ahead) }
   cellar.floor.has(ahead) and @barrels.has(ahead) and @is_free(cellar, ahead.next(move.direction))
+}
+
+// The keeper takes one step. A push moves the barrel that's ahead to where it lands, and leaves the
+// others alone. No barrel is lost or gained.
+spec fn Position.leads_to(self, cellar: Cellar, move: Move, next: Position) -> Bool {
+  ahead = @keeper.next(move.direction)
+  if not move.is_push { return next.keeper == ahead and next.barrels == @barrels }
+  next.keeper == ahead
+    and @barrels.get(ahead) is some(pushed)
+    and @landing(cellar, ahead, pushed, move.direction) is some(to)
+    and next.barrels.get(to) == pushed
+    and next.barrels.size == @barrels.size
+    and every point, kind in @barrels { point == ahead or next.barrels.get(point) == kind }
 }
 
 spec fn is_ahead(from: Point, direction: Direction, to: Point) -> Bool {
