@@ -12,6 +12,12 @@ SPEC.md leaves these open. Each has the answer that the program takes today.
 - **Are a search's counts part of its answer?** No. The verdict, the fewest pushes and the fatal push
   are. The count of states, which of several shortest solutions is printed, and which traps are met
   and how often, all depend on how a level is searched. So does whether it fits in `--max-states`.
+- **How much memory is modest?** The default limit is the number of states that the plain search fits
+  in 1 GB. The deep search gets the same number, which can take it about 1.5 GB. Holding it to 1 GB
+  would leave some levels undecided that it settles today. The paused levels of a batch come on top:
+  about 0.5 GB for 64 hard levels of 40 barrels, and 3.5 GB for 64 of 400.
+- **Should a search give up after some time?** No, only at its limit of states. That can take several
+  minutes, in which nothing is printed.
 
 ## Rules that must always hold
 1. Every solution that's printed can be played move by move, walking included, and ends with every

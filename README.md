@@ -35,8 +35,8 @@ UUddlluRluuurrrdddrruuLullDulldddrRRllluuurrdDrdRdrUlluluulldddrRRuluurDlLulDD
 Moves are `l u r d` to walk, and `L U R D` to push. Under "to blame", `~` is floor that the keeper
 is shut out of.
 
-A search gives up at about 1 GB, or at `--max-states N`. The exit code is 0 if all is solved, 1 for
-hopeless, 2 for bad input or lost output, and 3 for undecided.
+A search gives up at about 1 GB (up to about 1.5 GB in the deep search), or at `--max-states N`. The
+exit code is 0 if all is solved, 1 for hopeless, 2 for bad input or lost output, and 3 for undecided.
 
 ## Levels
 
@@ -72,7 +72,8 @@ the same on any number of cores, and `STET_CORES` limits them.
 On four cores, the sixty levels of levels/workbook.txt take about 6 seconds and 80 MB. The plain
 search alone takes minutes and 885 MB, and leaves four undecided. About one such level in 300 still
 takes from 5 to 25 seconds, and so do a few reviews in a hundred, or longer. A level may also stay
-undecided though it can be solved: one in 1,600 did, and reaching the limit can take over a minute.
+undecided though it can be solved: one in 1,600 did. Reaching the limit, or showing that a roomy
+level with five or six barrels is hopeless, can take several minutes.
 
 ## What's proved, checked and tested
 
@@ -87,14 +88,14 @@ undecided though it can be solved: one in 1,600 did, and reaching the limit can 
   proved for the rules as src/proofs/game.stet states them on bitboards. That those allow every move
   that the referee does is only tested.
 - **The deep search** uses a pattern only after a push that matches its own copy of it. Making that
-  copy is only tested.
+  copy is only tested. So are its other ways of ruling a position out: pairs, outlooks and subgames.
 - **Both floods** find exactly the floor that can be walked to. The short flood after a push gives the
   same answer as a full one, if it's given the old reach and a legal push. That the searches give it
   those is only tested.
 - **States.** The plain search puts two keepers on the same square exactly when only a walk separates
   them. Unpacking a key gives back the state, if that has the level's numbers of barrels. Its table
   finds only an equal key, and the deep search's only a state with the same keeper and barrels,
-  given that no two barrels share a square.
+  given that no two barrels share a square. That the table keeps the whole of each key is only tested.
 
 **Checked on every run,** which stops if a check fails
 - The referee replays each solution, walking included, before the solver returns it.
@@ -110,10 +111,11 @@ undecided though it can be solved: one in 1,600 did, and reaching the limit can 
 - No bound or subgame rules out a solution. That's tried on every position of small levels, and along
   known solutions with up to 16 barrels on 256 squares.
 - The searches list every push, leave out none that they need, and store no state twice.
-- The push that `review` blames is the first fatal one. Its mended line and the way into each trap
-  are legal.
+- The push that `review` blames is the first fatal one, and playing on after a plain loss changes
+  neither the answer nor, by much, the time. Its mended line and the way into each trap are legal.
 - Reading levels and moves, and the drawings.
 - Pausing a search, or running it on one core, changes nothing.
-- Five million states fit in 250 MB, with 11 barrels in the deep search and 17 in the plain one.
+- Five million states fit in 250 MB, in one level with 11 barrels for the deep search and one with 17
+  for the plain one.
 
 Run the scripts with `stet test --thorough --scripts`. They take minutes in an unoptimized build.
