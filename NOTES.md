@@ -1,23 +1,7 @@
 # Notes
 
 ## Open questions about the spec
-SPEC.md leaves these open. Each has the answer that the program takes today.
-
-- **When is a level solved?** When every barrel rests on a mark. Either kind of barrel may take any
-  mark, and a level has as many marks as barrels.
-- **Does a barrel on its side have an axis?** No. It rolls whichever way it's pushed, and no barrel
-  ever tips over or stands up.
-- **What stops a rolling barrel?** A wall or another barrel, which stays where it is. A mark doesn't.
-  A roll counts as one push, and the keeper only steps onto the square that the barrel left.
-- **Are a search's counts part of its answer?** No. The verdict, the fewest pushes and the fatal push
-  are. The count of states, which of several shortest solutions is printed, and which traps are met
-  and how often, all depend on how a level is searched. So does whether it fits in `--max-states`.
-- **How much memory is modest?** The default limit is the number of states that the plain search fits
-  in 1 GB. The deep search gets the same number, which can take it about 1.5 GB. Holding it to 1 GB
-  would leave some levels undecided that it settles today. The paused levels of a batch come on top:
-  about 0.5 GB for 64 hard levels of 40 barrels, and 3.5 GB for 64 of 400.
-- **Should a search give up after some time?** No, only at its limit of states. That can take several
-  minutes, in which nothing is printed.
+None.
 
 ## Rules that must always hold
 1. Every solution that's printed can be played move by move, walking included, and ends with every
@@ -29,8 +13,25 @@ SPEC.md leaves these open. Each has the answer that the program takes today.
 5. States that differ only in where the keeper stands within the same reachable floor count as one,
    and no other states do.
 6. Millions of states fit in modest memory.
+7. Where `choices` lists pushes, each that the keeper can make appears exactly once, and its moves
+   play legally and put the barrel where the line says.
+8. Every count to go is the true fewest, and no push is called fatal if the level can still be
+   solved after it.
+9. Whatever the limit of states, `choices` reports a dead square as one, a position with a count to
+   go has a best push, unless it's solved, and a block's first line agrees with the verdict of the
+   push that led to it.
 
 ## Other rules
+- Either kind of barrel may take any mark.
+- A barrel on its side rolls whichever way it's pushed, and no barrel ever tips over or stands up.
+- A mark doesn't stop a roll, and a barrel that does stays where it is. A roll counts as one push,
+  and the keeper only steps onto the square that the barrel left.
+- The count of states, which of several shortest solutions is printed, and which traps are met and
+  how often, all depend on how a level is searched. So does whether it fits in `--max-states`.
+- The default limit is the number of states that the plain search fits in 1 GB. The deep search gets
+  the same number, which can take it about 1.5 GB. The paused levels of a batch come on top: about
+  0.5 GB for 64 hard levels of 40 barrels, and 3.5 GB for 64 of 400.
+- A search has no time limit, and prints nothing while it runs.
 - The limit of 64 by 64 is this program's own. It keeps a row of floor within one word.
 - A search that reaches its limit is reported as undecided, and never as hopeless.
 - One malformed level makes the whole file an error, before any level is solved.
@@ -51,4 +52,15 @@ SPEC.md leaves these open. Each has the answer that the program takes today.
   though a shorter line is found to be lost.
 - If `review` can't decide the position before a hopeless one, it says "perhaps sooner". If the
   moves leave the level solvable, it prints the rest of a solution.
+- `choices` refuses what `review` does before it prints anything, even an illegal move past the
+  position at which `--along` would stop.
+- Without `--along`, `choices` calls a position hopeless if `review` sees a loss on the way to it.
+- `choices` lists pushes by the barrel's row, then its column, then left, up, right and down. It
+  lists none in a solved or hopeless position, and prints each block as soon as it's known.
+- An undecided position has no best push. It stays undecided even if all of its pushes are decided.
+- `--along` ignores the walking in MOVES. It stops at the first solved or hopeless position, even
+  with moves left, or where MOVES is used up and no push is best.
+- `choices` applies `--max-states` to each search separately. However many pushes there are, it
+  needs about the memory of one `review`.
+- Counts have commas between their thousands, in `choices` as elsewhere.
 - Rows, columns, lines, levels, moves and pushes are numbered from 1 in all that's printed.
