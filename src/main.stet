@@ -17,7 +17,7 @@ const batch_size = 64
 // Solves barrel cellar levels, and shows where they become hopeless.
 data Options {
   level: LevelNumber?,      // work on only this level of the file
-  max_states: StateLimit?,  // give up at this many states, and not at about 1 GB
+  max_states: StateLimit?,  // give up at this many states, or else a search may take about 1.5 GB
   command: Command,
 }
 

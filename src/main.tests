@@ -65,6 +65,12 @@ test "bad input is refused before any level is solved" with scenarios {
   })
 }
 
+test "the help says how much memory a search may take" with scenarios {
+  with_tool(() => {
+    expect run_command("--help").stdout.contains("a search may take about 1.5 GB")
+  })
+}
+
 test "traps draws the dead squares and the soonest patterns" with scenarios {
   level = "#######\n#. $ .#\n# o   #\n# @   #\n#######"
   expected = """
