@@ -2,10 +2,15 @@ import ./deep/chart { Chart }
 import ./deep/placement { Placement }
 import ./deep/plan { Plan }
 import ./levels { Level }
+import ./rules { Cellar, Position }
 
 pub fn level_of(drawing: Str) -> Level {
   [level] = levels.parse(drawing) else panic("expected one level")
   level
+}
+
+pub fn drawing_of(cellar: Cellar, position: Position) -> Text {
+  levels.draw(cellar, position).join("\n")
 }
 
 pub fn chart_of(drawing: Str) -> Chart {

@@ -208,14 +208,19 @@ pub fn fewest_pushes(drawing: Str) -> Int? {
   solve_everything(drawing).get(drawing) else panic("the start is missing")
 }
 
-pub fn is_solved_by(start: Str, moves: Str) -> Bool {
+// Returns none if any of the moves is illegal.
+pub fn after_moves(start: Str, moves: Str) -> Text? {
   var drawing: Text = start
   for letter in moves.bytes {
-    way = "lurd".find(letter.lower_ascii()) else return false
+    way = try "lurd".find(letter.lower_ascii())
     (keeper, offset) = (keeper_of(drawing), offsets(drawing)[way])
-    if "$*oO".has(drawing[keeper + offset]) != "LURD".has(letter) { return false }
-    drawing = advance(drawing, keeper, offset) else return false
+    if "$*oO".has(drawing[keeper + offset]) != "LURD".has(letter) { return none }
+    drawing = try advance(drawing, keeper, offset)
   }
 
-  not drawing.has('$') and not drawing.has('o')
+  drawing
+}
+
+pub fn is_solved_by(start: Str, moves: Str) -> Bool {
+  after_moves(start, moves) is some(drawing) and not drawing.has('$') and not drawing.has('o')
 }

@@ -48,7 +48,13 @@ pub fn Position.is_solved(self, cellar: Cellar) -> Bool {
 }
 
 // Returns where a barrel comes to rest if it's pushed, or none if it can't move.
-fn Position.landing(self, cellar: Cellar, from: Point, kind: Kind, direction: Direction) -> Point? {
+pub fn Position.landing(
+  self,
+  cellar: Cellar,
+  from: Point,
+  kind: Kind,
+  direction: Direction,
+) -> Point? {
   claim (result is not none) == @is_free(cellar, from.next(direction))
   claim if result is some(to) { @is_free(cellar, to) and is_ahead(from, direction, to) }
 

@@ -8,7 +8,9 @@ pub fn moves_through(cellar: Cellar, start: Position, path: [Position]) -> List<
   for next in path {
     from = barrel_only_in(position, next)
     direction = direction_of(from, barrel_only_in(next, position))
-    moves.append(shortest_walk(cellar, position, from.previous(direction)))
+    walk = shortest_walk(cellar, position, from.previous(direction))
+      else panic("the keeper can't get to the barrel")
+    moves.append(walk)
     moves.push(Move { direction, is_push: true })
     position = Position { keeper: from, barrels: next.barrels }
   }
@@ -32,7 +34,10 @@ fn direction_of(from: Point, to: Point) -> Direction {
   }
 }
 
-fn shortest_walk(cellar: Cellar, position: Position, target: Point) -> List<Move> {
+// Returns none if the keeper can't get there.
+pub fn shortest_walk(cellar: Cellar, position: Position, target: Point) -> List<Move>? {
+  if not position.is_free(cellar, target) { return none }
+
   // Searching back from the target leaves each square with the way to go from it.
   var signposts = Map<Point, Direction>(), pending = Deque<Point>(), point = target
   while point != position.keeper {
@@ -44,7 +49,7 @@ fn shortest_walk(cellar: Cellar, position: Position, target: Point) -> List<Move
       }
     }
 
-    point = pending.pop_front() else panic("the keeper can't get to the barrel")
+    point = try pending.pop_front()
   }
 
   var moves = List<Move>()
