@@ -14,10 +14,7 @@ pub data Review { stage: Stage, analysis: Analysis, before: (Stage, Verdict)? = 
 
 pub fn review_line(cellar: Cellar, start: Position, moves: [Move], limits: Limits) -> Review {
   (stages, end) = replay(cellar, start, moves)
-
-  // A later push can hide a deadlock, so the line is followed from its start.
-  (last, outcome) = solver.first_obvious_loss(cellar, stages.map(stage => stage.position))
-    else (stages.size - 1, solver.analyze(cellar, end.position, limits))
+  (last, outcome) = outcome_of(cellar, stages, end.position, limits)
   if outcome.verdict is not :hopeless(_) { return Review { stage: end, analysis: outcome } }
 
   // No push can save a hopeless position, so the hopeless stages are the last ones. The fatal push
@@ -37,8 +34,20 @@ pub fn review_line(cellar: Cellar, start: Position, moves: [Move], limits: Limit
   Review { stage: stages[high], analysis, before }
 }
 
+// Analyzes the first stage that's plainly lost, or else the line's end. Returns its count of pushes
+// too. A later push can hide a deadlock, so the line is followed from its start.
+pub fn outcome_of(
+  cellar: Cellar,
+  stages: [Stage],
+  end: Position,
+  limits: Limits,
+) -> (Int, Analysis) {
+  solver.first_obvious_loss(cellar, stages.map(stage => stage.position))
+    else (stages.size - 1, solver.analyze(cellar, end, limits))
+}
+
 // Returns the stages at the start and after each push, and the one at the very end.
-fn replay(cellar: Cellar, start: Position, moves: [Move]) -> (List<Stage>, Stage) {
+pub fn replay(cellar: Cellar, start: Position, moves: [Move]) -> (List<Stage>, Stage) {
   var stage = Stage { move_count: 0, position: start }
   var stages: List<Stage> = [stage]
   for move in moves {

@@ -1,0 +1,76 @@
+// Works out what each push that a player could make would cost.
+import ./legal_pushes { Push }
+import ./review { Stage }
+import ./rules { Cellar, Move, Point, Position }
+import ./solver { Limits, Verdict }
+
+// What's known of a position. A solution has the fewest pushes, and is empty if it's solved. In a
+// stranded one, a barrel has just come to rest on a dead square.
+pub type Fate = solvable(solution: List<Move>) | stranded | hopeless | undecided
+
+// The fate is that of the position after the push.
+pub data Choice { push: Push, fate: Fate }
+
+// A solved or hopeless position has no choices.
+pub data Turn { pushes_made: Size, position: Position, fate: Fate, choices: List<Choice> }
+
+pub type Rating = best(to_go: Int) | safe(to_go: Int) | dead_square | fatal | undecided
+
+pub fn Fate.to_go(self) -> Int? {
+  :solvable(solution) = self else return none
+  solution.count(move => move.is_push)
+}
+
+pub fn Turn.rating(self, choice: Choice) -> Rating {
+  match choice.fate {
+    :solvable(solution) => {
+      to_go = solution.count(move => move.is_push)
+      if @fate.to_go() == to_go + 1 { :best(to_go) } else { :safe(to_go) }
+    }
+    :stranded => :dead_square
+    :hopeless => :fatal
+    :undecided => :undecided
+  }
+}
+
+// Returns the turn at the end of a line. The stages and the end are those of `review.replay`.
+pub fn after(cellar: Cellar, stages: [Stage], end: Position, limits: Limits) -> Turn {
+  (_, analysis) = review.outcome_of(cellar, stages, end, limits)
+  fate = fate_of(analysis.verdict)
+  choices = weigh(cellar, end, fate, analysis.dead_squares, limits)
+  Turn { pushes_made: stages.size - 1, position: end, fate, choices }
+}
+
+fn weigh(
+  cellar: Cellar,
+  position: Position,
+  fate: Fate,
+  dead_squares: Set<Point>,
+  limits: Limits,
+) -> List<Choice> {
+  if fate is :stranded | :hopeless or position.is_solved(cellar) { return [] }
+  legal_pushes.list(cellar, position).map(push => {
+    known = known_after(fate, push, dead_squares)
+      else fate_of(solver.analyze(cellar, push.made_in(cellar, position), limits).verdict)
+    Choice { push, fate: known }
+  })
+}
+
+// Returns the fate after a push, if it needs no search.
+fn known_after(fate: Fate, push: Push, dead_squares: Set<Point>) -> Fate? {
+  if dead_squares.has(push.to) { return :stranded }
+
+  // A search after the solution's own first push might reach the limit, and leave no push best.
+  // Both walk the same way, so that push's moves are the solution's first.
+  :solvable(solution) = fate else return none
+  if solution.first_items(push.moves.size) != push.moves { return none }
+  :solvable(copy solution[push.moves.size..])
+}
+
+fn fate_of(take verdict: Verdict) -> Fate {
+  match take verdict {
+    :solved(solution) => :solvable(solution)
+    :hopeless(_) => :hopeless
+    :undecided => :undecided
+  }
+}

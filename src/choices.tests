@@ -1,0 +1,74 @@
+import random
+import ./helpers { drawing_of, level_of }
+import ./levels { Level }
+import ./model
+import ./notation
+import ./walking
+
+// Returns a level, which may have no solution, and the moves of a few random pushes in it.
+fn random_play(seed: u64) -> (Level, List<Move>) {
+  var rng = random.new(seed), line: List<Text> = [model.solvable_level(seed, 5, 4, 3)]
+  if rng.chance(0.1) { line[0] = model.with_a_mark_moved(line[0], seed) }
+  for _ in 0..rng.below(4) {
+    line.push(rng.choice(model.after_each_push(line[line.size - 1])) else break)
+  }
+
+  level = level_of(line[0])
+  path = line[1..].map(drawing => level_of(drawing).start)
+  (level, walking.moves_through(level.cellar, level.start, path))
+}
+
+// Compares a turn with the model. Under a low limit, anything but a dead square may be undecided.
+fn check_turn(level: Level, turn: Turn, fewest: Map<Text, Int?>, limits: Limits) {
+  may_be_undecided = limits.states is not none
+  drawing = drawing_of(level.cellar, turn.position)
+  to_go = fewest.get(drawing) else panic("the model never gets here")
+  if turn.fate is :undecided { expect may_be_undecided } else { expect turn.fate.to_go() == to_go }
+  if to_go == 0 or turn.fate is :stranded | :hopeless {
+    expect turn.choices.is_empty()
+    return
+  }
+
+  dead_squares = solver.analyze(level.cellar, level.start, Limits { states: 1 }).dead_squares
+  var drawings = List<Text>()
+  for choice in turn.choices {
+    next = model.after_moves(drawing, notation.format(choice.push.moves)) else panic("illegal")
+    left = fewest.get(next) else panic("the model never gets here")
+    drawings.push(next)
+    expected: Rating = match left {
+      some(count) if turn.fate is not :undecided and to_go == count + 1 => :best(count)
+      some(count) => :safe(count)
+      none => if dead_squares.has(choice.push.to) { :dead_square } else { :fatal }
+    }
+
+    if turn.rating(choice) is :undecided {
+      expect may_be_undecided and expected is not :dead_square
+    } else {
+      expect turn.rating(choice) == expected
+    }
+  }
+
+  expect drawings.sorted() == model.after_each_push(drawing).sorted()
+  expect turn.choices.any(choice => turn.rating(choice) is :best(_)) == (turn.fate is :solvable(_))
+}
+
+fn each_limits(seed: u64) -> Limits {
+  Limits { states: each(none, Int(seed % 20) + 1), handover: each(1, 1_000_000) }
+}
+
+test "the counts and verdicts after some moves are the model's, whatever the limit" (seed: u64) {
+  (level, moves) = random_play(seed)
+  (stages, end) = review.replay(level.cellar, level.start, moves)
+  limits = each_limits(seed)
+  turn = after(level.cellar, stages, end.position, limits)
+  expect turn.pushes_made == moves.count(move => move.is_push)
+  check_turn(level, turn, model.solve_everything(drawing_of(level.cellar, level.start)), limits)
+}
+
+test "a position with a count has a best push, even with no room to search after it" {
+  level = level_of("#######\n#     #\n#@$  .#\n#     #\n#######")
+  solution = notation.parse("RRR")
+  choices = weigh(level.cellar, level.start, :solvable(solution), Set(), Limits { states: 1 })
+  turn = Turn { pushes_made: 0, position: level.start, fate: :solvable(solution), choices }
+  expect choices.map(choice => turn.rating(choice)) == [:fatal, :fatal, :best(2), :fatal]
+}
