@@ -16,6 +16,20 @@ pub data Turn { pushes_made: Size, position: Position, fate: Fate, choices: List
 
 pub type Rating = best(to_go: Int) | safe(to_go: Int) | dead_square | fatal | undecided
 
+// Sums up the turns that have been shown.
+pub data Totals {
+  best: Int = 0,
+  safe: Int = 0,
+  fatal: Int = 0,
+  undecided: Int = 0,
+
+  // Whether any position or push was undecided, and whether the last position was hopeless.
+  has_undecided: Bool = false,
+  is_lost: Bool = false,
+}
+
+pub fn Fate.is_lost(self) -> Bool { self is :stranded | :hopeless }
+
 pub fn Fate.to_go(self) -> Int? {
   :solvable(solution) = self else return none
   solution.count(move => move.is_push)
@@ -33,6 +47,20 @@ pub fn Turn.rating(self, choice: Choice) -> Rating {
   }
 }
 
+pub fn Totals.add(edit self, turn: Turn) {
+  for choice in turn.choices {
+    match turn.rating(choice) {
+      :best(_) => @best += 1
+      :safe(_) => @safe += 1
+      :dead_square | :fatal => @fatal += 1
+      :undecided => @undecided += 1
+    }
+  }
+
+  @has_undecided |= turn.fate is :undecided or @undecided > 0
+  @is_lost = turn.fate.is_lost()
+}
+
 // Returns the turn at the end of a line. The stages and the end are those of `review.replay`.
 pub fn after(cellar: Cellar, stages: [Stage], end: Position, limits: Limits) -> Turn {
   (_, analysis) = review.outcome_of(cellar, stages, end, limits)
@@ -48,7 +76,7 @@ fn weigh(
   dead_squares: Set<Point>,
   limits: Limits,
 ) -> List<Choice> {
-  if fate is :stranded | :hopeless or position.is_solved(cellar) { return [] }
+  if fate.is_lost() or position.is_solved(cellar) { return [] }
   legal_pushes.list(cellar, position).map(push => {
     known = known_after(fate, push, dead_squares)
       else fate_of(solver.analyze(cellar, push.made_in(cellar, position), limits).verdict)

@@ -3,10 +3,12 @@ import cli
 import io
 import parallel
 import system
+import ./choices { Totals }
 import ./levels { Level }
 import ./notation
 import ./report
-import ./review
+import ./review { IllegalMove }
+import ./rules { Move }
 import ./search { StateLimit }
 import ./solver { Analysis, Limits, Verdict }
 
@@ -22,9 +24,10 @@ data Options {
 }
 
 type Command =
-  | solve(file: cli.FileOrDash, Solve)         // find solutions with the fewest pushes
-  | traps(file: cli.FileOrDash, Traps)         // also draw the dead squares and deadlock patterns
-  | review(file: cli.FileOrDash, moves: Text)  // find the push at which a line of play is lost
+  | solve(file: cli.FileOrDash, Solve)           // find solutions with the fewest pushes
+  | traps(file: cli.FileOrDash, Traps)           // also draw the dead squares and deadlock patterns
+  | review(file: cli.FileOrDash, moves: Text)    // find the push at which a line of play is lost
+  | choices(file: cli.FileOrDash, moves: Text?)  // show which pushes are safe, and which lose
 
 data Solve {
   steps: Bool,  // draw the cellar after each push
@@ -96,20 +99,46 @@ fn analyze_each(
   code
 }
 
-fn review_moves(chosen: [(Int, Level)], letters: Str, limits: Limits) -> u8 {
-  [(number, level)] = chosen
+fn only_level(chosen: [(Int, Level)]) -> (Int, Level) {
+  [only] = chosen
     else fail Failure { message: "the file has several levels, so choose one with --level" }
-  moves = notation.parse(letters) catch e {
+  only
+}
+
+fn read_moves(letters: Str) -> List<Move> {
+  notation.parse(letters) catch e {
     fail Failure { message: "'{e.letter}' isn't a move: write l, u, r or d, and a capital to push" }
   }
+}
 
+fn failure_for(illegal: IllegalMove) -> Failure {
+  Failure { message: "move {illegal.number}: {illegal.reason.message}" }
+}
+
+fn review_moves(chosen: [(Int, Level)], letters: Str, limits: Limits) -> u8 {
+  (number, level) = only_level(chosen)
+  moves = read_moves(letters)
   found = review.review_line(level.cellar, level.start, moves, limits) catch e {
-    fail Failure { message: "move {e.number}: {e.reason.message}" }
+    fail failure_for(e)
   }
 
   print(report.heading(number, level))
   print(report.line_of_play(level.cellar, moves, found))
   exit_code(found.analysis.verdict)
+}
+
+fn show_choices(chosen: [(Int, Level)], letters: Str, limits: Limits) -> u8 {
+  (number, level) = only_level(chosen)
+  moves = read_moves(letters)
+  (stages, end) = review.replay(level.cellar, level.start, moves) catch e { fail failure_for(e) }
+  print(report.heading(number, level))
+
+  var totals = Totals {}
+  turn = choices.after(level.cellar, stages, end.position, limits)
+  print("\n{report.block(level.cellar, turn)}")
+  totals.add(turn)
+  print("\n{report.totals(totals)}")
+  if totals.has_undecided { 3 } else if totals.is_lost { 1 } else { 0 }
 }
 
 fn run(options: Options) -> u8 {
@@ -129,6 +158,8 @@ fn run(options: Options) -> u8 {
       })
     }
     :review(file, moves) => review_moves(read_levels(file.path(), options.level), moves, limits)
+    :choices(file, moves) =>
+      show_choices(read_levels(file.path(), options.level), moves else "", limits)
   }
 }
 

@@ -130,21 +130,22 @@ test "review doesn't blame a push unless the level could be solved before it" wi
   })
 }
 
+const hidden_deadlock = """
+  #########
+  #    #  #
+  #     $@#
+  # .#.$.##
+  ##    # #
+  ##*$    #
+  #    #  #
+  #########
+  """
+
 test "review still finds the lost push after its deadlock has been pushed apart" with scenarios {
-  level = """
-    #########
-    #    #  #
-    #     $@#
-    # .#.$.##
-    ##    # #
-    ##*$    #
-    #    #  #
-    #########
-    """
   with_tool(() => {
-    lost = run_command("review - ulDlD --max-states 50", input: level)
+    lost = run_command("review - ulDlD --max-states 50", input: hidden_deadlock)
     expect lost.exit_code == 1 and lost.stdout.contains("lost by push 2 (move 5)")
-    expect run_command("review - ulDlDlddrU --max-states 50", input: level) == lost
+    expect run_command("review - ulDlDlddrU --max-states 50", input: hidden_deadlock) == lost
   })
 }
 
@@ -162,5 +163,142 @@ test "review refuses moves that can't be played" with scenarios {
       == refusal("'x' isn't a move: write l, u, r or d, and a capital to push")
     expect run_command("review two r")
       == refusal("the file has several levels, so choose one with --level")
+  })
+}
+
+const backstop_and_vault = """
+  ; The backstop
+  #########
+  #@o  .. #
+  #     $ #
+  #       #
+  #########
+
+  ; The vault
+  ########
+  #     ##
+  # $  o #
+  # #  #.#
+  #.$$.. #
+  #  @#  #
+  ########
+  """
+
+const two_barrels = "#######\n#    .#\n# o   #\n#@ $ .#\n#######"
+
+test "choices lists each push from the start, with its verdict" with scenarios {
+  expected = """
+    Level 2: The vault
+
+    After 0 pushes: 16 to go.
+    ########
+    #     ##
+    # $  o #
+    # #  #.#
+    #.$$.. #
+    #  @#  #
+    ########
+    - 3,3 to 3,2 by lluuuurrdL: fatal
+    - 3,3 to 3,4 by lluuuR: safe, 16 to go
+    - 3,6 to 3,4 by lluuuurrddrdrruuL: fatal
+    - 3,6 to 3,7 by lluuuurrdrR: fatal, dead square
+    - 5,4 to 4,4 by U: best, 15 to go
+    - 5,4 to 6,4 by lluuuurrddD: fatal, dead square
+
+    Pushes listed: 1 best, 1 safe, 4 fatal, 0 undecided.
+    """
+  with_tool(() => {
+    expect run_command("choices - --level 2", input: backstop_and_vault)
+      == CommandResult { stdout: "{expected}\n" }
+  })
+}
+
+test "choices walks from where the moves leave the keeper" with scenarios {
+  expected = """
+    Level 1
+
+    After 1 push: 3 to go.
+    #######
+    #    .#
+    # o   #
+    #@  $.#
+    #######
+    - 3,3 to 3,2 by rruL: fatal, dead square
+    - 3,3 to 2,3 by rU: best, 2 to go
+    - 3,3 to 3,6 by uR: fatal
+    - 3,3 to 4,3 by uurD: fatal
+    - 4,5 to 4,4 by rrurrdL: safe, 4 to go
+    - 4,5 to 4,6 by rrR: best, 2 to go
+
+    Pushes listed: 2 best, 1 safe, 3 fatal, 0 undecided.
+    """
+  with_tool(() => {
+    expect run_command("choices - rRll", input: two_barrels)
+      == CommandResult { stdout: "{expected}\n" }
+  })
+}
+
+test "choices lists no pushes in a hopeless position" with scenarios {
+  level = "########\n#      #\n#@o .  #\n#  $  .#\n########"
+  expected = """
+    Level 1
+
+    After 0 pushes: hopeless.
+    ########
+    #      #
+    #@o .  #
+    #  $  .#
+    ########
+
+    Pushes listed: 0 best, 0 safe, 0 fatal, 0 undecided.
+    """
+  with_tool(() => {
+    expect run_command("choices -", input: level)
+      == CommandResult { exit_code: 1, stdout: "{expected}\n" }
+  })
+}
+
+test "choices lists no pushes in a solved position" with scenarios {
+  block = "After 2 pushes: solved.\n#######\n#  @ *#\n#######"
+  totals = "Pushes listed: 0 best, 0 safe, 0 fatal, 0 undecided."
+  with_tool(() => {
+    expect run_command("choices one rRRl")
+      == CommandResult { stdout: "Level 1: Corridor\n\n{block}\n\n{totals}\n" }
+  })
+}
+
+test "choices exits with 3 if only pushes are undecided" with scenarios {
+  // The start takes five states: its own, and one for each push.
+  level = "#######\n#     #\n#     #\n#  $. #\n#     #\n#@    #\n#######"
+  with_tool(() => {
+    shown = run_command("choices - --max-states 5", input: level)
+    expect shown.exit_code == 3 and shown.stdout.contains("After 0 pushes: 1 to go.")
+    expect shown.stdout.ends_with("1 best, 1 safe, 0 fatal, 2 undecided.\n")
+  })
+}
+
+test "in an undecided position, even a push that solves the level isn't best" with scenarios {
+  level = "#######\n#     #\n#  $. #\n#@    #\n#######"
+  with_tool(() => {
+    shown = run_command("choices - --max-states 2", input: level)
+    expect shown.exit_code == 3 and shown.stdout.contains("After 0 pushes: undecided.")
+    expect shown.stdout.contains("- 3,4 to 3,5 by ruR: safe, 0 to go\n")
+  })
+}
+
+test "choices refuses what review does, before it prints anything" with scenarios {
+  with_tool(() => {
+    for operands in ["one rRRR", "one rx", "two r", "two r -l 3", "x r"] {
+      refused = run_command("choices {operands}")
+      expect refused == run_command("review {operands}")
+      expect refused.exit_code == 2 and refused.stdout.is_empty()
+    }
+  })
+}
+
+test "choices sees a loss that later pushes have hidden, as review does" with scenarios {
+  with_tool(() => {
+    shown = run_command("choices - ulDlDlddrU --max-states 50", input: hidden_deadlock)
+    expect shown.exit_code == 1 and shown.stdout.contains("After 3 pushes: hopeless.")
   })
 }

@@ -1,5 +1,6 @@
 // Words the solver's findings for a designer.
 import printf
+import ./choices { Fate, Rating, Totals, Turn }
 import ./levels { Level }
 import ./notation
 import ./review { Review }
@@ -93,6 +94,46 @@ pub fn line_of_play(cellar: Cellar, moves: [Move], found: Review) -> Text {
   mended = notation.format(moves[..earlier.move_count] + rescue)
   advice = "This keeps the pushes before it, and solves the level:\n{mended}"
   "The level is lost at {push}.\n{outcome}\n\n{advice}"
+}
+
+// Draws a turn's position, and lists its pushes.
+pub fn block(cellar: Cellar, turn: Turn) -> Text {
+  var lines = captioned(
+    "After {counted(turn.pushes_made, "push", "pushes")}: {standing(turn.fate)}.",
+    levels.draw(cellar, turn.position),
+  )
+
+  for choice in turn.choices {
+    push = choice.push
+    route = "{place_of(push.from)} to {place_of(push.to)} by {notation.format(push.moves)}"
+    lines.push("- {route}: {words_for(turn.rating(choice))}")
+  }
+
+  lines.join("\n")
+}
+
+fn standing(fate: Fate) -> Text {
+  if fate.is_lost() { return "hopeless" }
+  to_go = fate.to_go() else return "undecided"
+  if to_go == 0 { "solved" } else { "{to_go.with_commas()} to go" }
+}
+
+fn words_for(rating: Rating) -> Text {
+  match rating {
+    :best(to_go) => "best, {to_go.with_commas()} to go"
+    :safe(to_go) => "safe, {to_go.with_commas()} to go"
+    :dead_square => "fatal, dead square"
+    :fatal => "fatal"
+    :undecided => "undecided"
+  }
+}
+
+fn place_of(point: Point) -> Text { "{point.row + 1},{point.column + 1}" }
+
+pub fn totals(sums: Totals) -> Text {
+  winning = "{sums.best.with_commas()} best, {sums.safe.with_commas()} safe"
+  others = "{sums.fatal.with_commas()} fatal, {sums.undecided.with_commas()} undecided"
+  "Pushes listed: {winning}, {others}."
 }
 
 // Draws a position beside just its barrels that are to blame. A ~ is floor that they shut the
