@@ -11,8 +11,15 @@ pub type Fate = solvable(solution: List<Move>) | stranded | hopeless | undecided
 // The fate is that of the position after the push.
 pub data Choice { push: Push, fate: Fate }
 
-// A solved or hopeless position has no choices.
-pub data Turn { pushes_made: Size, position: Position, fate: Fate, choices: List<Choice> }
+pub data Turn {
+  pushes_made: Size,
+  position: Position,
+  fate: Fate,
+
+  // A solved or hopeless position has no choices. If one is followed, this has its index.
+  choices: List<Choice>,
+  followed: Int? = none,
+}
 
 pub type Rating = best(to_go: Int) | safe(to_go: Int) | dead_square | fatal | undecided
 
@@ -26,6 +33,9 @@ pub data Totals {
   // Whether any position or push was undecided, and whether the last position was hopeless.
   has_undecided: Bool = false,
   is_lost: Bool = false,
+
+  // The moves of the pushes that were followed.
+  line: List<Move> = [],
 }
 
 pub fn Fate.is_lost(self) -> Bool { self is :stranded | :hopeless }
@@ -59,6 +69,7 @@ pub fn Totals.add(edit self, turn: Turn) {
 
   @has_undecided |= turn.fate is :undecided or @undecided > 0
   @is_lost = turn.fate.is_lost()
+  if turn.followed is some(i) { @line.extend(turn.choices[i].push.moves) }
 }
 
 // Returns the turn at the end of a line. The stages and the end are those of `review.replay`.
@@ -67,6 +78,35 @@ pub fn after(cellar: Cellar, stages: [Stage], end: Position, limits: Limits) -> 
   fate = fate_of(analysis.verdict)
   choices = weigh(cellar, end, fate, analysis.dead_squares, limits)
   Turn { pushes_made: stages.size - 1, position: end, fate, choices }
+}
+
+// Shows each turn as soon as it's known, from the first stage on. It follows the stages' pushes,
+// and then the first best push of each turn.
+pub fn along<E>(cellar: Cellar, stages: [Stage], limits: Limits, show: fn(Turn) fails E) {
+  var position = copy stages[0].position, pushes_made = 0
+  analysis = solver.analyze(cellar, position, limits)
+  var fate = fate_of(analysis.verdict)
+  loop {
+    choices = weigh(cellar, position, fate, analysis.dead_squares, limits)
+    var turn = Turn { pushes_made, position, fate, choices }
+    turn.followed = turn.choose(stages.get(pushes_made + 1))
+    show(turn)
+
+    // The next position isn't searched again, so it can't disagree with its push's verdict.
+    choice = turn.choices[turn.followed else return]
+    (position, fate) = (choice.push.made_in(cellar, turn.position), choice.fate)
+    pushes_made += 1
+  }
+}
+
+// Returns the index of the choice that leads to the next stage, or with none, of the first best
+// one.
+fn Turn.choose(self, next: read Stage?) -> Int? {
+  if @choices.is_empty() { return none }
+  stage = next else return @choices.find_where(choice => @rating(choice) is :best(_))
+  @choices.find_where(choice => {
+    choice.push.from == stage.position.keeper and stage.position.barrels.has(choice.push.to)
+  }) else panic("a legal push wasn't listed")
 }
 
 fn weigh(

@@ -65,6 +65,30 @@ test "the counts and verdicts after some moves are the model's, whatever the lim
   check_turn(level, turn, model.solve_everything(drawing_of(level.cellar, level.start)), limits)
 }
 
+test "each turn along a line is the model's, and agrees with the push before it" (seed: u64) {
+  (level, moves) = random_play(seed)
+  (stages, _) = review.replay(level.cellar, level.start, moves)
+  limits = each_limits(seed)
+  var turns = List<Turn>()
+  along(level.cellar, stages, limits, turn => turns.push(turn))
+
+  fewest = model.solve_everything(drawing_of(level.cellar, level.start))
+  for i, turn in turns {
+    check_turn(level, turn, fewest, limits)
+    expect turn.pushes_made == i and (turn.followed is none) == (i == turns.size - 1)
+    if stages.get(i) is some(stage) { expect turn.position == stage.position }
+    if i + 1 >= stages.size {
+      expect turn.followed == turn.choices.find_where(choice => turn.rating(choice) is :best(_))
+    } else {
+      expect (turn.followed is none) == (turn.fate.is_lost() or turn.fate.to_go() == 0)
+    }
+
+    choice = turn.choices[turn.followed else break]
+    expect turns[i + 1].fate == choice.fate
+    expect turns[i + 1].position == choice.push.made_in(level.cellar, turn.position)
+  }
+}
+
 test "a position with a count has a best push, even with no room to search after it" {
   level = level_of("#######\n#     #\n#@$  .#\n#     #\n#######")
   solution = notation.parse("RRR")

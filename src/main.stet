@@ -3,7 +3,7 @@ import cli
 import io
 import parallel
 import system
-import ./choices { Totals }
+import ./choices { Totals, Turn }
 import ./levels { Level }
 import ./notation
 import ./report
@@ -24,10 +24,10 @@ data Options {
 }
 
 type Command =
-  | solve(file: cli.FileOrDash, Solve)           // find solutions with the fewest pushes
-  | traps(file: cli.FileOrDash, Traps)           // also draw the dead squares and deadlock patterns
-  | review(file: cli.FileOrDash, moves: Text)    // find the push at which a line of play is lost
-  | choices(file: cli.FileOrDash, moves: Text?)  // show which pushes are safe, and which lose
+  | solve(file: cli.FileOrDash, Solve)  // find solutions with the fewest pushes
+  | traps(file: cli.FileOrDash, Traps)  // also draw the dead squares and deadlock patterns
+  | review(file: cli.FileOrDash, moves: Text)  // find the push at which a line of play is lost
+  | choices(file: cli.FileOrDash, moves: Text?, Choices)  // show which pushes are safe or fatal
 
 data Solve {
   steps: Bool,  // draw the cellar after each push
@@ -35,6 +35,10 @@ data Solve {
 
 data Traps {
   top: Size = 5,  // how many patterns to draw, soonest first
+}
+
+data Choices {
+  along: Bool,  // show every turn: along the moves, and then along a best solution
 }
 
 type LevelNumber = Int where it >= 1
@@ -45,6 +49,7 @@ Options is cli.Cli {
 
 Solve is cli.Cli
 Traps is cli.Cli { top as "--top N" }
+Choices is cli.Cli
 
 // Holds the message for the user.
 type Failure { message: Text }
@@ -127,18 +132,26 @@ fn review_moves(chosen: [(Int, Level)], letters: Str, limits: Limits) -> u8 {
   exit_code(found.analysis.verdict)
 }
 
-fn show_choices(chosen: [(Int, Level)], letters: Str, limits: Limits) -> u8 {
+fn show_choices(chosen: [(Int, Level)], letters: Str, is_along: Bool, limits: Limits) -> u8 {
   (number, level) = only_level(chosen)
   moves = read_moves(letters)
   (stages, end) = review.replay(level.cellar, level.start, moves) catch e { fail failure_for(e) }
   print(report.heading(number, level))
 
   var totals = Totals {}
-  turn = choices.after(level.cellar, stages, end.position, limits)
-  print("\n{report.block(level.cellar, turn)}")
-  totals.add(turn)
+  if is_along {
+    choices.along(level.cellar, stages, limits, turn => show_turn(level, turn, edit totals))
+  } else {
+    show_turn(level, choices.after(level.cellar, stages, end.position, limits), edit totals)
+  }
+
   print("\n{report.totals(totals)}")
   if totals.has_undecided { 3 } else if totals.is_lost { 1 } else { 0 }
+}
+
+fn show_turn(level: Level, turn: Turn, edit totals: Totals) {
+  print("\n{report.block(level.cellar, turn)}")
+  totals.add(turn)
 }
 
 fn run(options: Options) -> u8 {
@@ -158,8 +171,8 @@ fn run(options: Options) -> u8 {
       })
     }
     :review(file, moves) => review_moves(read_levels(file.path(), options.level), moves, limits)
-    :choices(file, moves) =>
-      show_choices(read_levels(file.path(), options.level), moves else "", limits)
+    :choices(file, moves, shown) =>
+      show_choices(read_levels(file.path(), options.level), moves else "", shown.along, limits)
   }
 }
 

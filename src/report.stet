@@ -103,10 +103,10 @@ pub fn block(cellar: Cellar, turn: Turn) -> Text {
     levels.draw(cellar, turn.position),
   )
 
-  for choice in turn.choices {
-    push = choice.push
+  for i, choice in turn.choices {
+    (bullet, push) = (if turn.followed == i { ">" } else { "-" }, choice.push)
     route = "{place_of(push.from)} to {place_of(push.to)} by {notation.format(push.moves)}"
-    lines.push("- {route}: {words_for(turn.rating(choice))}")
+    lines.push("{bullet} {route}: {words_for(turn.rating(choice))}")
   }
 
   lines.join("\n")
@@ -133,7 +133,8 @@ fn place_of(point: Point) -> Text { "{point.row + 1},{point.column + 1}" }
 pub fn totals(sums: Totals) -> Text {
   winning = "{sums.best.with_commas()} best, {sums.safe.with_commas()} safe"
   others = "{sums.fatal.with_commas()} fatal, {sums.undecided.with_commas()} undecided"
-  "Pushes listed: {winning}, {others}."
+  line = if sums.line.is_empty() { "" } else { "\nLine: {notation.format(sums.line)}" }
+  "Pushes listed: {winning}, {others}.{line}"
 }
 
 // Draws a position beside just its barrels that are to blame. A ~ is floor that they shut the
