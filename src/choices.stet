@@ -1,8 +1,13 @@
 // Works out what each push that a player could make would cost.
+import parallel
 import ./legal_pushes { Push }
 import ./review { Stage }
 import ./rules { Cellar, Move, Point, Position }
 import ./solver { Limits, Verdict }
+
+// A few searches are begun side by side, and the hard ones are then finished in turn. The memory of
+// one that's waiting grows with its barrels, so a batch has only about this many in all.
+const barrels_per_batch = 48
 
 // What's known of a position. A solution has the fewest pushes, and is empty if it's solved. In a
 // stranded one, a barrel has just come to rest on a dead square.
@@ -117,11 +122,22 @@ fn weigh(
   limits: Limits,
 ) -> List<Choice> {
   if fate.is_lost() or position.is_solved(cellar) { return [] }
-  legal_pushes.list(cellar, position).map(push => {
+  var choices = List<Choice>(), open = List<Int>()
+  for push in legal_pushes.list(cellar, position) {
     known = known_after(fate, push, dead_squares)
-      else fate_of(solver.analyze(cellar, push.made_in(cellar, position), limits).verdict)
-    Choice { push, fate: known }
-  })
+    if known is none { open.push(choices.size) }
+    choices.push(Choice { push, fate: known else :undecided })
+  }
+
+  for batch in open.chunks(barrels_per_batch.ceil_div(position.barrels.size)) {
+    starts = batch.map(i => choices[i].push.made_in(cellar, position))
+    jobs = parallel.map(starts, start => solver.begin(cellar, start, limits))
+    for k, job in take jobs {
+      choices[batch[k]].fate = fate_of(solver.finish(job, cellar, starts[k]).verdict)
+    }
+  }
+
+  choices
 }
 
 // Returns the fate after a push, if it needs no search.
