@@ -4,6 +4,7 @@ import ./legal_pushes { Push }
 import ./review { Stage }
 import ./rules { Cellar, Move, Point, Position }
 import ./solver { Limits, Verdict }
+import ./walking
 
 // A few searches are begun side by side, and the hard ones are then finished in turn. The memory of
 // one that's waiting grows with its barrels, so a batch has only about this many in all.
@@ -90,9 +91,9 @@ pub fn after(cellar: Cellar, stages: [Stage], end: Position, limits: Limits) -> 
 pub fn along<E>(cellar: Cellar, stages: [Stage], limits: Limits, show: fn(Turn) fails E) {
   var position = copy stages[0].position, pushes_made = 0
   analysis = solver.analyze(cellar, position, limits)
-  var fate = fate_of(analysis.verdict)
+  var fate = fate_of(analysis.verdict), previous: Turn? = none
   loop {
-    choices = weigh(cellar, position, fate, analysis.dead_squares, limits)
+    choices = weigh(cellar, position, fate, analysis.dead_squares, limits, previous)
     var turn = Turn { pushes_made, position, fate, choices }
     turn.followed = turn.choose(stages.get(pushes_made + 1))
     show(turn)
@@ -100,7 +101,7 @@ pub fn along<E>(cellar: Cellar, stages: [Stage], limits: Limits, show: fn(Turn) 
     // The next position isn't searched again, so it can't disagree with its push's verdict.
     choice = turn.choices[turn.followed else return]
     (position, fate) = (choice.push.made_in(cellar, turn.position), choice.fate)
-    pushes_made += 1
+    (pushes_made, previous) = (pushes_made + 1, turn)
   }
 }
 
@@ -120,11 +121,13 @@ fn weigh(
   fate: Fate,
   dead_squares: Set<Point>,
   limits: Limits,
+  previous: Turn? = none,
 ) -> List<Choice> {
   if fate.is_lost() or position.is_solved(cellar) { return [] }
   var choices = List<Choice>(), open = List<Int>()
   for push in legal_pushes.list(cellar, position) {
-    known = known_after(fate, push, dead_squares)
+    var known = known_after(fate, push, dead_squares)
+    if known is none and previous is some(turn) and turn.dooms(cellar, push) { known = :hopeless }
     if known is none { open.push(choices.size) }
     choices.push(Choice { push, fate: known else :undecided })
   }
@@ -149,6 +152,22 @@ fn known_after(fate: Fate, push: Push, dead_squares: Set<Point>) -> Fate? {
   :solvable(solution) = fate else return none
   if solution.first_items(push.moves.size) != push.moves { return none }
   :solvable(copy solution[push.moves.size..])
+}
+
+// Returns true only if a push of the next turn is fatal: it was so in this turn too, and making it
+// before the followed push leads to the same position. That saves repeating the slowest searches.
+fn Turn.dooms(self, cellar: Cellar, later: Push) -> Bool {
+  followed = @choices[@followed else return false].push
+  fatal = @choices.first_where(choice => {
+    choice.fate.is_lost() and choice.push.from == later.from and choice.push.to == later.to
+  }) else return false
+
+  lost = fatal.push.made_in(cellar, @position)
+  delayed = legal_pushes.find(cellar, lost, followed.from, followed.direction) else return false
+  swapped = delayed.made_in(cellar, lost)
+  actual = later.made_in(cellar, followed.made_in(cellar, @position))
+  swapped.barrels == actual.barrels
+    and walking.shortest_walk(cellar, swapped, actual.keeper) is not none
 }
 
 fn fate_of(take verdict: Verdict) -> Fate {

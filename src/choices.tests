@@ -96,3 +96,39 @@ test "a position with a count has a best push, even with no room to search after
   turn = Turn { pushes_made: 0, position: level.start, fate: :solvable(solution), choices }
   expect choices.map(choice => turn.rating(choice)) == [:fatal, :fatal, :best(2), :fatal]
 }
+
+// Returns the start's turn, with one push followed, and with every push taken to be fatal.
+fn all_fatal(level: Level, followed: Int) -> Turn {
+  pushes = legal_pushes.list(level.cellar, level.start)
+  choices = pushes.map(push => Choice { push, fate: :hopeless })
+  Turn { pushes_made: 0, position: level.start, fate: :undecided, choices, followed }
+}
+
+test "a push is doomed only if play after the earlier fatal one gets to the same place" (
+  seed: u64,
+) {
+  drawing = model.solvable_level(seed, each(3, 5), 4, 3)
+  level = level_of(drawing)
+  pushes = legal_pushes.list(level.cellar, level.start)
+  for followed, first in pushes {
+    next = first.made_in(level.cellar, level.start)
+    for later in legal_pushes.list(level.cellar, next) {
+      if not all_fatal(level, followed).dooms(level.cellar, later) { continue }
+      fatal = pushes.first_where(push => push.from == later.from and push.to == later.to)
+        else panic("the push is a new one")
+      lost = model.after_moves(drawing, notation.format(fatal.moves)) else panic("illegal")
+      expect model.after_each_push(lost)
+        .flat_map(onward => model.after_each_walk(onward))
+        .has(drawing_of(level.cellar, later.made_in(level.cellar, next)))
+    }
+  }
+}
+
+test "a fatal push isn't searched again after a push that has nothing to do with it" {
+  level = level_of("#########\n#       #\n# $.  $.#\n#@      #\n#########")
+  turn = all_fatal(level, 2)
+  next = turn.choices[2].push.made_in(level.cellar, level.start)
+  choices = weigh(level.cellar, next, :undecided, Set(), Limits { states: 1 }, turn)
+  onto_mark = choices.first_where(choice => choice.push.to == Point { row: 2, column: 7 })
+  expect onto_mark?.fate == :hopeless
+}

@@ -18,7 +18,7 @@ pub fn list(cellar: Cellar, position: Position) -> List<Push> {
 }
 
 // Returns none if the keeper can't make that push.
-fn find(cellar: Cellar, position: Position, from: Point, direction: Direction) -> Push? {
+pub fn find(cellar: Cellar, position: Position, from: Point, direction: Direction) -> Push? {
   to = try position.landing(cellar, from, try position.barrels.get(from), direction)
   var moves = try walking.shortest_walk(cellar, position, from.previous(direction))
   moves.push(Move { direction, is_push: true })
