@@ -1,4 +1,5 @@
 // Fills in the keeper's steps, which the search leaves out.
+import ./proofs/routes
 import ./rules { Cellar, Direction, Move, Point, Position }
 
 // Returns moves that put the barrels where they are in each of the positions in turn. Each has to
@@ -36,28 +37,76 @@ fn direction_of(from: Point, to: Point) -> Direction {
 
 // Returns none if the keeper can't get there.
 pub fn shortest_walk(cellar: Cellar, position: Position, target: Point) -> List<Move>? {
+  claim if result is some(walk) { routes.is_walk(cellar, position, walk, target) }
+  claim if result is none and position.is_free(cellar, position.keeper) {
+    every walk: [Move] { not routes.is_walk(cellar, position, walk, target) }
+  }
+
   if not position.is_free(cellar, target) { return none }
 
   // Searching back from the target leaves each square with the way to go from it.
   var signposts = Map<Point, Direction>(), pending = Deque<Point>(), point = target
   while point != position.keeper {
-    for direction in Direction.all {
-      from = point.previous(direction)
-      if position.is_free(cellar, from) and not signposts.has(from) {
-        signposts[from] = direction
-        pending.push_back(from)
+    invariant point == target or signposts.has(point)
+    invariant routes.are_sound(cellar, position, signposts, pending)
+
+    // Each square that's been found is waiting its turn, or else has been explored.
+    invariant every known: Point {
+      if (known == target or signposts.has(known)) and known != point and not pending.has(known) {
+        known != position.keeper and routes.is_explored(cellar, position, signposts, known)
       }
     }
 
-    point = try pending.pop_front()
+    explore(cellar, position, point, edit signposts, edit pending)
+    point = pending.pop_front() else {
+      prove every walk: [Move] {
+        if position.is_free(cellar, position.keeper) {
+          not routes.is_walk(cellar, position, walk, target)
+        }
+      } by {
+        routes.stays_outside(cellar, position, signposts, target, walk, target)
+      }
+
+      return none
+    }
   }
 
   var moves = List<Move>()
   while point != target {
+    invariant routes.is_walk(cellar, position, moves, point)
+
     direction = signposts.get(point) else panic("a signpost is missing")
     moves.push(Move { direction, is_push: false })
     point = point.next(direction)
   }
 
   moves
+}
+
+// Gives a signpost to each free square next to this one that has none yet, and queues it.
+fn explore(
+  cellar: Cellar,
+  position: Position,
+  point: Point,
+  edit signposts: Map<Point, Direction>,
+  edit pending: Deque<Point>,
+) {
+  proved require position.is_free(cellar, point)
+  proved require routes.are_sound(cellar, position, signposts, pending)
+  claim routes.are_sound(cellar, position, signposts, pending)
+  claim routes.is_explored(cellar, position, signposts, point)
+  claim every known, _ in old signposts { signposts.has(known) }
+  claim every known: Point {
+    if (old pending).has(known) or (signposts.has(known) and not (old signposts).has(known)) {
+      pending.has(known)
+    }
+  }
+
+  for direction in Direction.all {
+    from = point.previous(direction)
+    if position.is_free(cellar, from) and not signposts.has(from) {
+      signposts[from] = direction
+      pending.push_back(from)
+    }
+  }
 }
