@@ -123,6 +123,11 @@ fn weigh(
   limits: Limits,
   previous: Turn? = none,
 ) -> List<Choice> {
+  // Whatever the searches find, each push that can be made is a choice, unless play is over.
+  claim if fate is :solvable(_) | :undecided and not position.is_solved(cellar) {
+    result.map(choice => choice.push) == legal_pushes.list(cellar, position)
+  }
+
   if fate.is_lost() or position.is_solved(cellar) { return [] }
   var choices = List<Choice>(), open = List<Int>()
   for push in legal_pushes.list(cellar, position) {
