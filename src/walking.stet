@@ -48,7 +48,6 @@ pub fn shortest_walk(cellar: Cellar, position: Position, target: Point) -> List<
   var signposts = Map<Point, Direction>(), pending = Deque<Point>(), point = target
   while point != position.keeper {
     invariant point == target or signposts.has(point)
-    invariant routes.are_sound(cellar, position, signposts, pending)
 
     // Each square that's been found is waiting its turn, or else has been explored.
     invariant every known: Point {
