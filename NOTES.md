@@ -62,5 +62,7 @@ None.
   with moves left, or where MOVES is used up and no push is best.
 - `choices` applies `--max-states` to each search separately. However many pushes there are, it
   needs about the memory of one `review`.
+- A push whose own search would reach the limit may still be decided: if it begins the position's
+  solution, or if `--along` found it fatal a turn earlier and the push between made no difference.
 - Counts have commas between their thousands, in `choices` as elsewhere.
 - Rows, columns, lines, levels, moves and pushes are numbered from 1 in all that's printed.

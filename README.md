@@ -8,6 +8,7 @@ in the fewest pushes, and shows their designer where they become hopeless.
     tmp/cellar solve levels/tour.txt --steps
     tmp/cellar traps levels/tour.txt --level 3
     tmp/cellar review levels/tour.txt --level 3 UUddlluRdrU
+    tmp/cellar choices levels/tour.txt --level 3 --along
 
 - **solve** prints each level's solution, or why it has none. `--steps` draws every push.
 - **traps** also maps the squares from which a barrel can't get to a mark, and draws the deadlock
@@ -32,11 +33,41 @@ This keeps the pushes before it, and solves the level:
 UUddlluRluuurrrdddrruuLullDulldddrRRllluuurrdDrdRdrUlluluulldddrRRuluurDlLulDD
 ```
 
+- **choices** lists every push that can be made at the start, or after your moves, and its cost:
+
+```
+Level 3: The vault
+
+After 0 pushes: 16 to go.
+########
+#     ##
+# $  o #
+# #  #.#
+#.$$.. #
+#  @#  #
+########
+- 3,3 to 3,2 by lluuuurrdL: fatal
+- 3,3 to 3,4 by lluuuR: safe, 16 to go
+- 3,6 to 3,4 by lluuuurrddrdrruuL: fatal
+- 3,6 to 3,7 by lluuuurrdrR: fatal, dead square
+- 5,4 to 4,4 by U: best, 15 to go
+- 5,4 to 6,4 by lluuuurrddD: fatal, dead square
+
+Pushes listed: 1 best, 1 safe, 4 fatal, 0 undecided.
+```
+
+A line has the barrel's row and column, where it comes to rest, and the moves that push it there.
+A `best` push is on a shortest solution, and a `safe` one is any other that leaves the level
+solvable. A dead square is an x of the `traps` map. `--along` prints such a block for the start and
+after each push: first yours, and then the first best one of each block. It marks those with `>`,
+and ends with their moves joined.
+
 Moves are `l u r d` to walk, and `L U R D` to push. Under "to blame", `~` is floor that the keeper
 is shut out of.
 
 A search gives up at about 1 GB (up to about 1.5 GB in the deep search), or at `--max-states N`. The
 exit code is 0 if all is solved, 1 for hopeless, 2 for bad input or lost output, and 3 for undecided.
+For `choices`, it's 3 if anything printed is undecided, else 1 if the last position is hopeless.
 
 ## Levels
 
@@ -75,6 +106,14 @@ takes from 5 to 25 seconds, and so do a few reviews in a hundred, or longer. A l
 undecided though it can be solved: one in 1,600 did. Reaching the limit, or showing that a roomy
 level with five or six barrels is hopeless, can take several minutes.
 
+`choices` gives each push a search of its own (src/choices.stet), unless it ends on a dead square,
+begins the solution that's already known, or was fatal a turn earlier and leads to the same position
+in either order. Only one large search runs at a time, so it needs the memory of one `review`, and
+up to about 100 MB that's been freed but not given back. Of 100 generated levels of 10 by 12 with 8
+barrels, `--along` took under a second for most and at most 2 seconds for nine in ten. Three took
+from 20 seconds to minutes. In a level of 64 by 64 with 60 barrels or more, a block takes half a
+minute or longer.
+
 ## What's proved, checked and tested
 
 **Proved,** for each size of bitboard that's used. The longer proofs are in src/proofs/.
@@ -83,6 +122,9 @@ level with five or six barrels is hopeless, can take several minutes.
   barrel is lost or gained. It accepts a solution exactly when each move is legal in turn and every
   barrel ends on a mark.
 - **The letters** under "Solved in" are the solution's moves. That main prints that text is only tested.
+- **The pushes that `choices` weighs** are all those that the keeper can walk to and make, each once.
+  Each one's moves step over free floor to behind its barrel and push it, and it comes to rest where
+  the referee says. Their order, and the lines that are printed for them, are only tested.
 - **Every deadlock pattern is hopeless.** No moves solve a position that it matches, wherever the
   other barrels are, and the plain search is given a pattern only for a state that matches it. That's
   proved for the rules as src/proofs/game.stet states them on bitboards. That those allow every move
@@ -113,6 +155,10 @@ level with five or six barrels is hopeless, can take several minutes.
 - The searches list every push, leave out none that they need, and store no state twice.
 - The push that `review` blames is the first fatal one, and playing on after a plain loss changes
   neither the answer nor, by much, the time. Its mended line and the way into each trap are legal.
+- The counts and verdicts of `choices` meet the slow model on small random levels, and `review` along
+  a level with 8 barrels. Under low limits too, dead squares are reported, a position with a count
+  has a best push, and a block agrees with the push before it. Scripts try its memory, that it prints
+  as it goes, and that one core gives the same output.
 - Reading levels and moves, and the drawings.
 - Pausing a search, or running it on one core, changes nothing.
 - Five million states fit in 250 MB, in one level with 11 barrels for the deep search and one with 17
