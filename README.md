@@ -111,8 +111,8 @@ begins the solution that's already known, or was fatal a turn earlier and leads 
 in either order. Only one large search runs at a time, so it needs the memory of one `review`, and
 up to about 100 MB that's been freed but not given back. Of 100 generated levels of 10 by 12 with 8
 barrels, `--along` took under a second for most and at most 2 seconds for nine in ten. Three took
-from 20 seconds to minutes. In a level of 64 by 64 with 60 barrels or more, a block takes half a
-minute or longer.
+20 seconds or more, and one of those was stopped after 100. In a level of 64 by 64, one block can
+take half a minute with 60 barrels, and many minutes with hundreds.
 
 ## What's proved, checked and tested
 
