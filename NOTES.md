@@ -1,7 +1,16 @@
 # Notes
 
 ## Open questions about the spec
-None.
+- May a par spend extra pushes to save moves? The ticket for `--par` says "as short as it can be
+  made", and its cases fit either answer. But rule 2 and SPEC.md promise the fewest pushes, and the
+  ticket doesn't lift that. So a par has the fewest pushes, and the fewest moves that those allow.
+  This level's is `rrddlUluR` (2 pushes and 9 moves), though `dRdrUluR` takes 3 and 8:
+
+      ######
+      #@  .#
+      # o ##
+      ##  ##
+      ######
 
 ## Rules that must always hold
 1. Every solution that's printed can be played move by move, walking included, and ends with every
@@ -20,6 +29,8 @@ None.
 9. Whatever the limit of states, `choices` reports a dead square as one, a position with a count to
    go has a best push, unless it's solved, and a block's first line agrees with the verdict of the
    push that led to it.
+10. A par never has more moves than the solution that's printed without `--par`.
+11. The counts of pushes and moves in a par are those of the letters under it.
 
 ## Other rules
 - Either kind of barrel may take any mark.
@@ -37,7 +48,14 @@ None.
 - One malformed level makes the whole file an error, before any level is solved.
 - Levels are reported in order, but nothing is printed for a batch of 64 until each has been begun.
 - With several levels, the exit code is the highest of theirs.
-- Each walk between pushes is a shortest one, but the total number of moves may not be the least.
+- Each walk between pushes is a shortest one, but except in a par, the total number of moves may not
+  be the least.
+- Of equally good pars, the same one is printed on any number of cores.
+- `solve --par` applies `--max-states` to the search for a solution and to the one for its par
+  separately. If only the second reaches it, the solution is printed and drawn as without `--par`,
+  with "Par undecided" under it, and the level's exit code is 3.
+- `--par` changes nothing for a level that's solved already, hopeless or undecided. The other
+  commands refuse it.
 - A barrel or a mark may be in a room that the keeper can't enter, if that room is walled in too.
 - `traps` lists only the patterns that the search met, of up to five neighboring barrels. Those met
   after the fewest pushes come first. A square without an x may still be a bad place for a barrel,
