@@ -1,0 +1,57 @@
+// The ways into a state, and the shortest walk from any of them to each square.
+//
+// States that are only a walk apart count as one. But that walk costs moves, so a par has to know
+// where each push into a state left the keeper, and how many moves it had taken by then.
+import /src/board { Layout }
+import /src/squares { Squares }
+import /src/state_table { StateId }
+
+// `before` is the arrival that this one went on from, by its place among those of a push earlier.
+pub data Arrival { state: StateId, keeper: u32, moves: u32, before: u32 }
+
+// The fewest moves that get the keeper to a square, and the index of the arrival that they follow.
+pub data Approach { moves: u32, arrival: u32 }
+
+const unreached = Approach { moves: u32.max_value(), arrival: 0 }
+
+pub type Walker { layout: Layout, approaches: List<Approach>, queue: List<Int> = [] }
+
+pub fn Walker.new(layout: Layout) -> Walker {
+  Walker { layout, approaches: List.filled(layout.size, unreached) }
+}
+
+// Searches breadth first from all the arrivals of one state, which have to be in order of their
+// moves. Each joins in when the search has come to that many.
+pub fn Walker.spread<n>(edit self, arrivals: [Arrival], reach: Squares<n>) {
+  for square in @queue { @approaches[square] = unreached }
+  @queue.clear()
+
+  var joined = 0, done = 0, moves = arrivals[0].moves
+  while done < @queue.size or joined < arrivals.size {
+    while arrivals.get(joined) is some(arrival) and arrival.moves == moves {
+      @visit(arrival.keeper, Approach { moves, arrival: u32(joined) })
+      joined += 1
+    }
+
+    moves += 1
+    end = @queue.size
+    for at in done..end {
+      square = @queue[at]
+      further = Approach { moves, arrival: @approaches[square].arrival }
+      for step in @layout.steps() {
+        if reach.has(square + step) { @visit(square + step, further) }
+      }
+    }
+
+    done = end
+  }
+}
+
+inline fn Walker.visit(edit self, square: Int, approach: Approach) {
+  if @approaches[square].moves != unreached.moves { return }
+  @approaches[square] = approach
+  @queue.push(square)
+}
+
+// The square has to be in the reach that was last spread over.
+pub inline fn Walker.approach(self, square: Int) -> Approach { @approaches[square] }
