@@ -224,3 +224,23 @@ pub fn after_moves(start: Str, moves: Str) -> Text? {
 pub fn is_solved_by(start: Str, moves: Str) -> Bool {
   after_moves(start, moves) is some(drawing) and not drawing.has('$') and not drawing.has('o')
 }
+
+// Returns the fewest pushes that solve a level, and the fewest moves that do it with so many. It
+// tries one move at a time.
+pub fn par(start: Str) -> (Int, Int)? {
+  var pending = Heap<(Int, Int, Text)>(), seen = Set<Text>()
+  pending.push((0, 0, start), (a, b) => a < b)
+  while pending.pop((a, b) => a < b) is some((pushes, moves, drawing)) {
+    if not drawing.has('$') and not drawing.has('o') { return (pushes, moves) }
+    if seen.has(drawing) { continue }
+    seen.add(drawing)
+    keeper = keeper_of(drawing)
+    for offset in offsets(drawing) {
+      next = advance(drawing, keeper, offset) else continue
+      is_push = "$*oO".has(drawing[keeper + offset])
+      pending.push((pushes + Int(is_push), moves + 1, next), (a, b) => a < b)
+    }
+  }
+
+  none
+}

@@ -1,0 +1,30 @@
+// A level's par is a solution with the fewest pushes, and the fewest moves that those allow.
+import ./board { Board, Layout }
+import ./par/sweep
+import ./rules { Cellar, Move, Position }
+import ./search { StateLimit }
+
+// Returns none if the search reaches its limit. The solution has to have the fewest pushes.
+pub fn find(cellar: Cellar, start: Position, solution: [Move], limit: StateLimit?) -> List<Move>? {
+  claim if result is some(moves) {
+    rules.is_solution(cellar, start, moves)
+      and moves.size <= solution.size
+      and moves.count(move => move.is_push) == solution.count(move => move.is_push)
+  }
+
+  moves = try match Layout(cellar).size.ceil_div(64) {
+    1 => sweep.shorten(Board<1>(cellar), cellar, start, solution, limit)
+    2 => sweep.shorten(Board<2>(cellar), cellar, start, solution, limit)
+    3..=4 => sweep.shorten(Board<4>(cellar), cellar, start, solution, limit)
+    5..=12 => sweep.shorten(Board<12>(cellar), cellar, start, solution, limit)
+    else => sweep.shorten(Board<64>(cellar), cellar, start, solution, limit)
+  }
+
+  if not rules.is_solution(cellar, start, moves) { panic("a par doesn't replay") }
+  if moves.size > solution.size { panic("a par is longer than the solution") }
+  if moves.count(move => move.is_push) != solution.count(move => move.is_push) {
+    panic("a par doesn't have the solution's number of pushes")
+  }
+
+  moves
+}

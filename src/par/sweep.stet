@@ -1,0 +1,105 @@
+// Finds the fewest moves among all the solutions that have the fewest pushes.
+//
+// Their number of pushes is known, so it sweeps through the states one push at a time, and keeps
+// those that might be solved with the pushes that are left. Every way into a state is known by the
+// time that it's expanded, and so that's done only once.
+import /src/board { Board, State }
+import /src/packing { Packing }
+import /src/rules { Cellar, Move, Position }
+import /src/search { StateLimit }
+import /src/state_table { Route, StateTable }
+import /src/walking
+import ./arrivals { Arrival }
+import ./expander { Budget, Expander }
+
+// How much memory the search may take, if its states aren't limited.
+const default_bytes = 1_000_000_000
+
+// A state takes about this much beside its key, most of it for its arrivals.
+const overhead_bytes = 100
+
+// About how many words of keys are gathered before they're looked up.
+const share_words = 1 << 16
+
+type Sweep<n> {
+  packing: Packing,
+  states: StateTable,
+  limit: Int,
+
+  // The arrivals after each number of pushes, in order of state and then of moves.
+  layers: List<List<Arrival>>,
+
+  expander: Expander<n>,
+
+  // How many arrivals an expander is given at a time.
+  share: Int,
+}
+
+// Returns none if it reaches the limit. The solution has to have the fewest pushes.
+pub fn shorten<n>(
+  board: Board<n>,
+  cellar: Cellar,
+  start: Position,
+  solution: [Move],
+  limit: StateLimit?,
+) -> List<Move>? {
+  var sweep = Sweep.new(board, board.state(start), limit)
+  for pushes in reverse 1..=solution.count(move => move.is_push) {
+    if not sweep.advance(Budget { pushes, moves: solution.size }) { return none }
+  }
+
+  walking.moves_through(cellar, start, sweep.best_path().map(state => board.position(state)))
+}
+
+fn Sweep.new<n>(board: Board<n>, start: State<n>, limit: StateLimit?) -> Sweep<n> {
+  packing = Packing.new(board.layout, start.barrels)
+  var states = StateTable(packing.key_words), key = List<u64>()
+  packing.pack(board.normalize(start), edit key)
+  state = states.add(key, Route { parent: 0, pushes: 0 })
+  Sweep {
+    packing,
+    states,
+    limit: limit else (default_bytes / (8 * packing.key_words + overhead_bytes)),
+    layers: [[Arrival { state, keeper: u32(start.keeper), moves: 0, before: 0 }]],
+    expander: Expander.new(board, packing),
+    share: share_words.ceil_div(packing.key_words * (start.barrels.all().count() + 1)),
+  }
+}
+
+// Adds the next layer. Returns false if there's no room for its states.
+fn Sweep.advance<n>(edit self, budget: Budget) -> Bool {
+  (layer, pushes) = (@layers[@layers.size - 1], u32(@layers.size))
+  var next = List<Arrival>()
+  for start in 0..layer.size by @share {
+    @expander.run(@states, layer, start, min(start + @share, layer.size), budget)
+    for i, offer in @expander.offers {
+      key = @expander.keys[i * @packing.key_words..(i + 1) * @packing.key_words]
+      known = @states.find(key)
+      if known is none and @states.size >= @limit { return false }
+
+      // No solution with the fewest pushes comes to a state later than it could have.
+      if known is some(id) and @states.route(id).pushes < pushes { continue }
+      state = known else @states.add(key, Route { parent: layer[offer.before].state, pushes })
+      next.push(Arrival { state, keeper: offer.keeper, moves: offer.moves, before: offer.before })
+    }
+  }
+
+  next.sort_by(arrival => (arrival.state, arrival.moves))
+  @layers.push(next)
+  true
+}
+
+// Returns the state after each push on the way to the last layer's quickest arrival.
+fn Sweep.best_path<n>(self) -> List<State<n>> {
+  // The solution that the sweep was given is within its budget, so only a wrong bound loses it.
+  var at = @layers[@layers.size - 1].find_min_by(arrival => arrival.moves)
+    else panic("the search for a par found no solution")
+
+  var path = List<State<n>>()
+  for layer in reverse @layers[1..] {
+    path.push(@packing.unpack<n>(@states.key(layer[at].state)))
+    at = layer[at].before
+  }
+
+  path.reversed()
+}
