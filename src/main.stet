@@ -6,6 +6,7 @@ import system
 import ./choices { Totals, Turn }
 import ./levels { Level }
 import ./notation
+import ./par
 import ./report
 import ./review { IllegalMove }
 import ./rules { Move }
@@ -31,6 +32,7 @@ type Command =
 
 data Solve {
   steps: Bool,  // draw the cellar after each push
+  par: Bool,    // of the solutions with the fewest pushes, find one with the fewest moves
 }
 
 data Traps {
@@ -79,11 +81,11 @@ fn read_levels(path: Path?, only: LevelNumber?) -> List<(Int, Level)> {
   [(number, found[number - 1])]
 }
 
-// Prints each level's heading and verdict, and then whatever `details` has to add.
+// Prints each level's heading. `show` prints the rest, and returns the level's exit code.
 fn analyze_each(
   chosen: [(Int, Level)],
   limits: Limits,
-  details: fn(Level, Analysis) -> Text?,
+  show: fn(Level, Analysis) -> u8 fails Failure,
 ) -> u8 {
   var code: u8 = 0
   var is_first = true
@@ -93,14 +95,33 @@ fn analyze_each(
       (number, level) = batch[i]
       if not replace(edit is_first, false) { print("") }
       print(report.heading(number, level))
-
-      analysis = solver.finish(job, level.cellar, level.start)
-      print(report.verdict(level.cellar, level.start, analysis))
-      if details(level, analysis) is some(text) { print("\n{text}") }
-      code = max(code, exit_code(analysis.verdict))
+      code = max(code, show(level, solver.finish(job, level.cellar, level.start)))
     }
   }
 
+  code
+}
+
+fn show_verdict(level: Level, analysis: Analysis) -> u8 {
+  print(report.verdict(level.cellar, level.start, analysis))
+  exit_code(analysis.verdict)
+}
+
+fn show_solution(level: Level, analysis: Analysis, solve: Solve, limits: Limits) -> u8 {
+  :solved(solution) = analysis.verdict else return show_verdict(level, analysis)
+  var shown = solution, code: u8 = 0
+  if not solve.par or solution.is_empty() {
+    code = show_verdict(level, analysis)
+  } else if par.find(level.cellar, level.start, solution, limits.states) is some(shortest) {
+    print(report.par(shortest))
+    shown = shortest
+  } else {
+    print(report.verdict(level.cellar, level.start, analysis))
+    print(report.undecided_par)
+    code = exit_code(:undecided)
+  }
+
+  if solve.steps { print("\n{report.steps(level, shown)}") }
   code
 }
 
@@ -159,15 +180,18 @@ fn run(options: Options) -> u8 {
   match options.command {
     :solve(file, solve) => {
       chosen = read_levels(file.path(), options.level)
-      analyze_each(chosen, limits, (level, analysis) => {
-        :solved(moves) = analysis.verdict else return none
-        if solve.steps { report.steps(level, moves) } else { none }
-      })
+      analyze_each(
+        chosen,
+        limits,
+        (level, analysis) => show_solution(level, analysis, solve, limits),
+      )
     }
     :traps(file, traps) => {
       chosen = read_levels(file.path(), options.level)
       analyze_each(chosen, Limits { ..limits, traps: traps.top }, (level, analysis) => {
-        report.traps(level.cellar, analysis)
+        code = show_verdict(level, analysis)
+        print("\n{report.traps(level.cellar, analysis)}")
+        code
       })
     }
     :review(file, moves) => review_moves(read_levels(file.path(), options.level), moves, limits)

@@ -10,6 +10,8 @@ import ./solver { Analysis, Deadlock }
 const page_width = 80
 const panel_gap = 3
 
+pub const undecided_par = "Par undecided. Try a higher --max-states."
+
 pub fn heading(number: Int, level: Level) -> Text {
   if level.title.is_empty() { return "Level {number}" }
   "Level {number}: {printf.replace_control_chars(level.title)}"
@@ -25,10 +27,7 @@ pub fn verdict(cellar: Cellar, position: Position, analysis: Analysis) -> Text {
   states = counted(analysis.state_count, "state", "states")
   match analysis.verdict {
     :solved(moves) if moves.is_empty() => "Solved already: every barrel is on a mark."
-    :solved(moves) => {
-      length = "{pushes_in(moves)} and {counted(moves.size, "move", "moves")}"
-      "Solved in {length} ({states}):\n{notation.format(moves)}"
-    }
+    :solved(moves) => "Solved in {length_of(moves)} ({states}):\n{notation.format(moves)}"
     :hopeless(:stranded(barrel, kind)) => {
       place = "row {barrel.row + 1}, column {barrel.column + 1}"
       alone = Deadlock { barrels: Map.of_pairs([(barrel, kind)]), keeper_area: cellar.floor }
@@ -42,6 +41,8 @@ pub fn verdict(cellar: Cellar, position: Position, analysis: Analysis) -> Text {
     :undecided => "Undecided: stopped at {states}. Try a higher --max-states."
   }
 }
+
+pub fn par(moves: [Move]) -> Text { "Par is {length_of(moves)}:\n{notation.format(moves)}" }
 
 // Draws the start, and the position after each push.
 pub fn steps(level: Level, moves: [Move]) -> Text {
@@ -146,6 +147,10 @@ fn culprits(cellar: Cellar, position: Position, deadlock: Deadlock) -> Text {
   })
 
   side_by_side([captioned("position", levels.draw(cellar, position)), captioned("to blame", alone)])
+}
+
+fn length_of(moves: [Move]) -> Text {
+  "{pushes_in(moves)} and {counted(moves.size, "move", "moves")}"
 }
 
 fn pushes_in(moves: [Move]) -> Text { counted(moves.count(move => move.is_push), "push", "pushes") }
