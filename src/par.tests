@@ -1,4 +1,4 @@
-import ./helpers { level_of }
+import ./helpers { level_of, long_haul }
 import ./model
 import ./notation
 import ./solver { Limits }
@@ -30,6 +30,12 @@ test "a par is the model's in the last words of each size of bitboard" (seed: u6
   for (width, height) in [(12, 5), (15, 8), (15, 16), (23, 32), (62, 62)] {
     expect length_of_par(model.in_far_corner(drawing, width, height, 1)) == expected
   }
+}
+
+test "a par with more pushes than any budget of the deep search's is that of the plain bound" {
+  // A sealed room takes the level past the deep search's size.
+  moved = model.in_far_corner(long_haul, 40, 20, 1)
+  expect length_of_par(long_haul).0 == 300 and length_of_par(long_haul) == length_of_par(moved)
 }
 
 test "a par spends no extra push to save moves" {

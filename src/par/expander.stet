@@ -1,9 +1,9 @@
 // Lists the pushes that might still be part of a par.
 import /src/board { Board, State }
-import /src/bound { Bound }
 import /src/packing { Packing }
 import /src/state_table { StateTable }
 import ./arrivals { Arrival, Walker }
+import ./gauge { Gauge }
 
 // How many pushes are still to be made, and the most moves that a whole solution may have.
 pub data Budget { pushes: Int, moves: Int }
@@ -19,12 +19,12 @@ pub type Expander<n> {
 
   board: Board<n>,
   packing: Packing,
-  bound: Bound<n>,
+  gauge: Gauge<n>,
   walker: Walker,
 }
 
-pub fn Expander.new<n>(board: Board<n>, packing: Packing) -> Expander<n> {
-  Expander { board, packing, bound: Bound.new(board), walker: Walker(board.layout) }
+pub fn Expander.new<n>(board: Board<n>, packing: Packing, take gauge: Gauge<n>) -> Expander<n> {
+  Expander { board, packing, gauge, walker: Walker(board.layout) }
 }
 
 // Expands each state whose first arrival is in `start..end`. The layer has to be in order of state,
@@ -48,15 +48,14 @@ pub fn Expander.run<n>(
 }
 
 fn Expander.expand<n>(edit self, state: State<n>, arrivals: [Arrival], first: Int, budget: Budget) {
-  _ = @bound.measure(state.barrels)
+  if not @gauge.allows(state, budget.pushes) { return }
   reach = @board.reach(state)
   chokepoints = reach.chokepoints(@board.layout.stride)
   @walker.spread(arrivals, reach)
   @board.each_push(state.barrels, reach, push => {
     approach = @walker.approach(push.from - push.step)
     if approach.moves + budget.pushes > budget.moves { return }
-    remaining = @bound.measure_after(push) else return
-    if remaining >= budget.pushes { return }
+    if not @gauge.allows_push(push, budget.pushes) { return }
 
     before = u32(first + approach.arrival)
     @offers.push(Offer { keeper: u32(push.from), moves: approach.moves + 1, before })

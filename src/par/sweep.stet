@@ -11,6 +11,7 @@ import /src/state_table { Route, StateTable }
 import /src/walking
 import ./arrivals { Arrival }
 import ./expander { Budget, Expander }
+import ./gauge { Gauge }
 
 // How much memory the search may take, if its states aren't limited.
 const default_bytes = 1_000_000_000
@@ -43,7 +44,7 @@ pub fn shorten<n>(
   solution: [Move],
   limit: StateLimit?,
 ) -> List<Move>? {
-  var sweep = Sweep.new(board, board.state(start), limit)
+  var sweep = Sweep.new(board, board.state(start), Gauge.new(board, cellar, start), limit)
   for pushes in reverse 1..=solution.count(move => move.is_push) {
     if not sweep.advance(Budget { pushes, moves: solution.size }) { return none }
   }
@@ -51,7 +52,7 @@ pub fn shorten<n>(
   walking.moves_through(cellar, start, sweep.best_path().map(state => board.position(state)))
 }
 
-fn Sweep.new<n>(board: Board<n>, start: State<n>, limit: StateLimit?) -> Sweep<n> {
+fn Sweep.new<n>(board: Board<n>, start: State<n>, gauge: Gauge<n>, limit: StateLimit?) -> Sweep<n> {
   packing = Packing.new(board.layout, start.barrels)
   var states = StateTable(packing.key_words), key = List<u64>()
   packing.pack(board.normalize(start), edit key)
@@ -61,7 +62,7 @@ fn Sweep.new<n>(board: Board<n>, start: State<n>, limit: StateLimit?) -> Sweep<n
     states,
     limit: limit else (default_bytes / (8 * packing.key_words + overhead_bytes)),
     layers: [[Arrival { state, keeper: u32(start.keeper), moves: 0, before: 0 }]],
-    expander: Expander.new(board, packing),
+    expander: Expander.new(board, packing, gauge),
     share: share_words.ceil_div(packing.key_words * (start.barrels.all().count() + 1)),
   }
 }
