@@ -17,34 +17,28 @@ pub type Bound<n> {
   pub readonly live: Squares<n>,
   mark_count: Size,
 
-  // The pushes to each mark, in a row for each square and kind.
-  distances: List<u32>,
+  // The pushes to each mark, in a row for each square and kind. Copies of a bound share them.
+  distances: Frozen<List<u32>>,
   assignment: Assignment,
 }
 
 pub fn Bound.new<n>(board: Board<n>) -> Bound<n> {
   mark_count = board.marks.count()
-  var bound = Bound {
-    live: Squares<n>(),
-    mark_count,
-    distances: List.filled(2 * board.layout.size * mark_count, unreachable),
-    assignment: Assignment(mark_count),
-  }
-
-  var column = 0
+  var distances = List.filled(2 * board.layout.size * mark_count, unreachable)
+  var live = Squares<n>(), column = 0
   board.marks.each(mark => {
     for kind in Kind.all {
       for square, pushes in pushes_to(board, mark, kind) {
         if pushes == unreachable { continue }
-        bound.distances[bound.row(square, kind) + column] = pushes
-        bound.live.add(square)
+        distances[row(square, kind, mark_count) + column] = pushes
+        live.add(square)
       }
     }
 
     column += 1
   })
 
-  bound
+  Bound { live, mark_count, distances: Frozen.of(distances), assignment: Assignment(mark_count) }
 }
 
 // Returns the bound, or none if the barrels can't each get to a different mark.
@@ -64,8 +58,10 @@ fn if_reachable(total: Int) -> Int? {
   if total < unreachable { total } else { none }
 }
 
-inline fn Bound.row<n>(self, square: Int, kind: Kind) -> Int {
-  (2 * square + Int(kind is :lying)) * @mark_count
+inline fn Bound.row<n>(self, square: Int, kind: Kind) -> Int { row(square, kind, @mark_count) }
+
+inline fn row(square: Int, kind: Kind, mark_count: Size) -> Int {
+  (2 * square + Int(kind is :lying)) * mark_count
 }
 
 // Returns the fewest pushes from each square to the mark, by pulling a barrel away from it.

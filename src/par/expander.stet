@@ -15,7 +15,7 @@ pub type Expander<n> {
   pub readonly offers: List<Offer> = [],
 
   // The key of each offer's state.
-  pub readonly keys: List<u64> = [],
+  keys: List<u64> = [],
 
   board: Board<n>,
   packing: Packing,
@@ -25,6 +25,10 @@ pub type Expander<n> {
 
 pub fn Expander.new<n>(board: Board<n>, packing: Packing, take gauge: Gauge<n>) -> Expander<n> {
   Expander { board, packing, gauge, walker: Walker(board.layout) }
+}
+
+pub inline fn Expander.key<n>(self, offer: Int) -> [u64] {
+  @keys[offer * @packing.key_words..(offer + 1) * @packing.key_words]
 }
 
 // Expands each state whose first arrival is in `start..end`. The layer has to be in order of state,

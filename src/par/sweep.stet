@@ -3,6 +3,7 @@
 // Their number of pushes is known, so it sweeps through the states one push at a time, and keeps
 // those that might be solved with the pushes that are left. Every way into a state is known by the
 // time that it's expanded, and so that's done only once.
+import parallel
 import /src/board { Board, State }
 import /src/packing { Packing }
 import /src/rules { Cellar, Move, Position }
@@ -19,8 +20,12 @@ const default_bytes = 1_000_000_000
 // A state takes about this much beside its key, most of it for its arrivals.
 const overhead_bytes = 100
 
-// About how many words of keys are gathered before they're looked up.
+// The expanders work side by side on shares of a layer, each of which makes at most about this many
+// words of keys. Their offers are taken in order, so neither number changes the answer.
+const expander_count = 16
 const share_words = 1 << 16
+
+const prefetch_distance = 16
 
 type Sweep<n> {
   packing: Packing,
@@ -30,7 +35,7 @@ type Sweep<n> {
   // The arrivals after each number of pushes, in order of state and then of moves.
   layers: List<List<Arrival>>,
 
-  expander: Expander<n>,
+  expanders: List<Expander<n>>,
 
   // How many arrivals an expander is given at a time.
   share: Int,
@@ -62,7 +67,7 @@ fn Sweep.new<n>(board: Board<n>, start: State<n>, gauge: Gauge<n>, limit: StateL
     states,
     limit: limit else (default_bytes / (8 * packing.key_words + overhead_bytes)),
     layers: [[Arrival { state, keeper: u32(start.keeper), moves: 0, before: 0 }]],
-    expander: Expander.new(board, packing, gauge),
+    expanders: List.filled(expander_count, Expander.new(board, packing, gauge)),
     share: share_words.ceil_div(packing.key_words * (start.barrels.all().count() + 1)),
   }
 }
@@ -71,21 +76,32 @@ fn Sweep.new<n>(board: Board<n>, start: State<n>, gauge: Gauge<n>, limit: StateL
 fn Sweep.advance<n>(edit self, budget: Budget) -> Bool {
   (layer, pushes) = (@layers[@layers.size - 1], u32(@layers.size))
   var next = List<Arrival>()
-  for start in 0..layer.size by @share {
-    @expander.run(@states, layer, start, min(start + @share, layer.size), budget)
-    for i, offer in @expander.offers {
-      key = @expander.keys[i * @packing.key_words..(i + 1) * @packing.key_words]
-      known = @states.find(key)
-      if known is none and @states.size >= @limit { return false }
+  for first in 0..layer.size by expander_count * @share {
+    count = min((layer.size - first).ceil_div(@share), expander_count)
+    @expanders[..count].parallel_each((i, edit expander) => {
+      start = first + i * @share
+      expander.run(@states, layer, start, min(start + @share, layer.size), budget)
+    })
 
-      // No solution with the fewest pushes comes to a state later than it could have.
-      if known is some(id) and @states.route(id).pushes < pushes { continue }
-      state = known else @states.add(key, Route { parent: layer[offer.before].state, pushes })
-      next.push(Arrival { state, keeper: offer.keeper, moves: offer.moves, before: offer.before })
+    for expander in @expanders[..count] {
+      for i, offer in expander.offers {
+        if i + prefetch_distance < expander.offers.size {
+          @states.prefetch(expander.key(i + prefetch_distance))
+        }
+
+        known = @states.find(expander.key(i))
+        if known is none and @states.size >= @limit { return false }
+
+        // No solution with the fewest pushes comes to a state later than it could have.
+        if known is some(id) and @states.route(id).pushes < pushes { continue }
+        route = Route { parent: layer[offer.before].state, pushes }
+        state = known else @states.add(expander.key(i), route)
+        next.push(Arrival { state, keeper: offer.keeper, moves: offer.moves, before: offer.before })
+      }
     }
   }
 
-  next.sort_by(arrival => (arrival.state, arrival.moves))
+  parallel.sort_by(edit next, arrival => (arrival.state, arrival.moves))
   @layers.push(next)
   true
 }
