@@ -55,3 +55,28 @@ inline fn Walker.visit(edit self, square: Int, approach: Approach) {
 
 // The square has to be in the reach that was last spread over.
 pub inline fn Walker.approach(self, square: Int) -> Approach { @approaches[square] }
+
+// Drops the arrivals that don't lead to any of the last layer's, which is nearly all of them. Those
+// that are left stay in order.
+pub fn drop_dead_ends(edit layers: [List<Arrival>]) {
+  for later in reverse 1..layers.size {
+    // The layers before one that has lost nothing were cleared by the last call.
+    if not keep_used(edit layers[later - 1], edit layers[later]) { return }
+  }
+}
+
+// Returns whether any were dropped.
+fn keep_used(edit earlier: List<Arrival>, edit later: [Arrival]) -> Bool {
+  var is_used = List.filled(earlier.size, false)
+  for arrival in later { is_used[arrival.before] = true }
+
+  var kept = List<Arrival>(), places = List.filled(earlier.size, u32(0))
+  for at, arrival in earlier {
+    places[at] = u32(kept.size)
+    if is_used[at] { kept.push(arrival) }
+  }
+
+  for edit arrival in later { arrival.before = places[arrival.before] }
+  earlier = kept
+  earlier.size < places.size
+}

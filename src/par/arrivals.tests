@@ -34,3 +34,34 @@ test "each square is approached by the arrival that gets there in the fewest mov
     }
   }
 }
+
+// Returns the states on the way back from each arrival of the last layer.
+fn trails(layers: [List<Arrival>]) -> List<List<StateId>> {
+  List.filled_by(layers[layers.size - 1].size, last => {
+    var trail = List<StateId>(), at = last
+    for layer in reverse layers {
+      trail.push(layer[at].state)
+      at = layer[at].before
+    }
+
+    trail
+  })
+}
+
+test "dropping dead ends keeps every trail, and nothing else" (seed: u64) {
+  var rng = random.new(seed)
+  var whole: List<List<Arrival>> = [[Arrival { state: 0, keeper: 0, moves: 0, before: 0 }]]
+  var trimmed = copy whole
+  for pushes in 1..8 {
+    layer = List.filled_by(1 + rng.below(6), i => {
+      before = u32(rng.below(whole[pushes - 1].size))
+      Arrival { state: u32(10 * pushes + i), keeper: 0, moves: 0, before }
+    })
+
+    whole.push(layer)
+    trimmed.push(layer)
+    drop_dead_ends(edit trimmed)
+    expect trails(trimmed) == trails(whole)
+    expect trimmed.sum(kept => kept.size) == Set.of(trails(whole).flat_map(trail => trail)).size
+  }
+}

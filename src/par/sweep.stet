@@ -32,7 +32,8 @@ type Sweep<n> {
   states: StateTable,
   limit: Int,
 
-  // The arrivals after each number of pushes, in order of state and then of moves.
+  // The arrivals after each number of pushes, in order of state and then of moves. Of the
+  // earlier ones, only those that lead to the latest are kept.
   layers: List<List<Arrival>>,
 
   expanders: List<Expander<n>>,
@@ -101,8 +102,10 @@ fn Sweep.advance<n>(edit self, budget: Budget) -> Bool {
     }
   }
 
-  parallel.sort_by(edit next, arrival => (arrival.state, arrival.moves))
+  // Sorting takes room, so the dead ends go first.
   @layers.push(next)
+  arrivals.drop_dead_ends(edit @layers)
+  parallel.sort_by(edit @layers[pushes], arrival => (arrival.state, arrival.moves))
   true
 }
 
