@@ -15,7 +15,7 @@ import ./expander { Budget, Expander }
 import ./gauge { Gauge }
 
 // How much memory the search may take, if its states aren't limited.
-const default_bytes = 1_000_000_000
+const default_bytes = 1_400_000_000
 
 // A state takes about this much beside its key, most of it for its arrivals.
 const overhead_bytes = 100
