@@ -42,7 +42,14 @@ pub fn verdict(cellar: Cellar, position: Position, analysis: Analysis) -> Text {
   }
 }
 
-pub fn par(moves: [Move]) -> Text { "Par is {length_of(moves)}:\n{notation.format(moves)}" }
+pub fn par(moves: [Move]) -> Text {
+  // The counts are those of the letters under them, where each capital is a push.
+  spec letters = notation.format(moves)
+  spec pushes = counted(letters.bytes.count(letter => 'A' <= letter <= 'Z'), "push", "pushes")
+  claim result == "Par is {pushes} and {counted(letters.size, "move", "moves")}:\n{letters}"
+
+  "Par is {length_of(moves)}:\n{notation.format(moves)}"
+}
 
 // Draws the start, and the position after each push.
 pub fn steps(level: Level, moves: [Move]) -> Text {
