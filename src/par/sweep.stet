@@ -15,10 +15,10 @@ import ./expander { Budget, Expander }
 import ./gauge { Gauge }
 
 // How much memory the search may take, if its states aren't limited.
-const default_bytes = 1_400_000_000
+const default_bytes = 1_500_000_000
 
-// A state takes about this much beside its key, most of it for its arrivals.
-const overhead_bytes = 100
+// A state takes up to about this much beside its key, most of it for its arrivals.
+const overhead_bytes = 125
 
 // The expanders work side by side on shares of a layer, each of which makes at most about this many
 // words of keys. Their offers are taken in order, so neither number changes the answer.
