@@ -6,11 +6,21 @@ in the fewest pushes, and shows their designer where they become hopeless.
 
     stet build -o tmp/cellar
     tmp/cellar solve levels/tour.txt --steps
+    tmp/cellar solve levels/tour.txt --level 3 --par
     tmp/cellar traps levels/tour.txt --level 3
     tmp/cellar review levels/tour.txt --level 3 UUddlluRdrU
     tmp/cellar choices levels/tour.txt --level 3 --along
 
-- **solve** prints each level's solution, or why it has none. `--steps` draws every push.
+- **solve** prints each level's solution, or why it has none. `--steps` draws every push. `--par`
+  prints one that also wastes no moves: of all those with the fewest pushes, it has the fewest
+  letters. If that search reaches its limit, you get the usual solution and "Par undecided".
+
+```
+Level 3: The vault
+Par is 16 pushes and 58 moves:
+UUdrrruuLulllldddRRRRdrUllllluuurrDDuulldddrRRuluurDlLulDD
+```
+
 - **traps** also maps the squares from which a barrel can't get to a mark, and draws the deadlock
   patterns that the search learned, with moves that fall into each. `--top N` says how many.
 - **review** plays your moves, and finds the push after which the level can't be solved:
@@ -65,8 +75,9 @@ and ends with their moves joined.
 Moves are `l u r d` to walk, and `L U R D` to push. Under "to blame", `~` is floor that the keeper
 is shut out of.
 
-A search gives up at about 1 GB (up to about 1.5 GB in the deep search), or at `--max-states N`. The
-exit code is 0 if all is solved, 1 for hopeless, 2 for bad input or lost output, and 3 for undecided.
+A search gives up at about 1 GB (up to about 1.5 GB in the deep search, or for a par), or at
+`--max-states N`. The exit code is 0 if all is solved, 1 for hopeless, 2 for bad input or lost
+output, and 3 if a level or its par is undecided.
 For `choices`, it's 3 if anything printed is undecided, else 1 if the last position is hopeless.
 
 ## Levels
@@ -114,6 +125,26 @@ barrels, `--along` took under a second for most and at most 2 seconds for nine i
 20 seconds or more, and one of those was stopped after 100. In a level of 64 by 64, one block can
 take half a minute with 60 barrels, and many minutes with hundreds.
 
+`--par` solves the level first, and then searches again on all cores (src/par/). It goes one push at
+a time, through every state that the bounds say might be solved with the pushes that are left. For
+each, it keeps the squares that pushes left the keeper on, and the moves that it took to get there.
+So the time grows with the number of orders in which the barrels can be pushed, and a level that's
+solved at once may have a slow par. These times are for four cores, and include the solving:
+
+| Levels | Time for a par |
+|-|-|
+| 100 generated, 8 by 8 with 3 barrels | under 0.01 s each |
+| 100 generated, 10 by 12 with 8 barrels, half of them within 10 pushes | at most 0.2 s |
+| 20 generated, 32 by 32 with 3 barrels | at most 0.1 s |
+| 10 generated, 64 by 64 with 5 barrels | up to 2.2 s |
+| The workbook, up to 14 by 19 with 7 to 12 barrels | 43 within 1 s, 11 more within 8 s, and 4 in 12 to 27 s |
+| Its level 6, whose 412 moves come down to 115 | 5 to 7 s and 160 MB |
+| Its levels 32 and 52 | undecided after 25 s and 1.1 GB |
+| A row of 20 barrels that can be pushed in any order | 3 s |
+| 64 by 64 with 120 barrels | undecided after 35 s and 1.3 GB |
+
+Levels 32 and 52 are still undecided at 25 million states, which take a minute and 2 to 3 GB.
+
 ## What's proved, checked and tested
 
 **Proved,** for each size of bitboard that's used. The longer proofs are in src/proofs/.
@@ -122,6 +153,8 @@ take half a minute with 60 barrels, and many minutes with hundreds.
   barrel is lost or gained. It accepts a solution exactly when each move is legal in turn and every
   barrel ends on a mark.
 - **The letters** under "Solved in" are the solution's moves. That main prints that text is only tested.
+- **The two lines of a par** have its moves' letters, under the number of capitals among them and the
+  number of letters. How a number is worded, and that main prints those lines, are only tested.
 - **The pushes that `choices` weighs** are all those that the keeper can walk to and make, each once.
   Each one's moves step over free floor to behind its barrel and push it, and it comes to rest where
   the referee says. Their order, and the lines that are printed for them, are only tested.
@@ -141,6 +174,8 @@ take half a minute with 60 barrels, and many minutes with hundreds.
 
 **Checked on every run,** which stops if a check fails
 - The referee replays each solution, walking included, before the solver returns it.
+- The referee replays each par too. It has as many pushes as the solution that's printed without
+  `--par`, and no more moves.
 - No mark is on a dead square, and no push leads from a dead square to a live one.
 - A deep solution has exactly as many pushes as the bounds said it needs. That catches only some
   bounds that are too high, and nothing at run time catches a wrong "Hopeless" from a search.
@@ -159,6 +194,10 @@ take half a minute with 60 barrels, and many minutes with hundreds.
   a level with 8 barrels. Under low limits too, dead squares are reported, a position with a count
   has a best push, and a block agrees with the push before it. Scripts try its memory, that it prints
   as it goes, and that one core gives the same output.
+- No solution with as few pushes as a par has fewer moves. Pars meet a slow model that tries one move
+  at a time, on small random levels and in the far corner of the largest boards. On 16 levels of the
+  workbook, the plain search's bound gives the same counts as the deep one's. A limit leaves a par
+  the same or undecided, and one core gives the same letters.
 - Reading levels and moves, and the drawings.
 - Pausing a search, or running it on one core, changes nothing.
 - Five million states fit in 250 MB, in one level with 11 barrels for the deep search and one with 17
