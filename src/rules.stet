@@ -68,8 +68,10 @@ pub fn Position.landing(
   var to = from.next(direction)
   if not @is_free(cellar, to) { return none }
   while kind is :lying and @is_free(cellar, to.next(direction)) {
-    // The barrel has crossed only free floor so far.
+    // The barrel is on free floor, further along its line.
     invariant @is_free(cellar, to) and is_ahead(from, direction, to)
+
+    // The barrel has crossed only free floor so far.
     invariant @is_clear_between(cellar, from, direction, to)
 
     to = to.next(direction)

@@ -47,6 +47,7 @@ pub fn shortest_walk(cellar: Cellar, position: Position, target: Point) -> List<
   // Searching back from the target leaves each square with the way to go from it.
   var signposts = Map<Point, Direction>(), pending = Deque<Point>(), point = target
   while point != position.keeper {
+    // The square that's being explored has been found already.
     invariant point == target or signposts.has(point)
 
     // Each square that's been found is waiting its turn, or else has been explored.
