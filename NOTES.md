@@ -43,7 +43,7 @@
   the same number, which can take it about 1.5 GB. The paused levels of a batch come on top: about
   0.5 GB for 64 hard levels of 40 barrels, and 3.5 GB for 64 of 400.
 - The search for a par has a lower default limit, so that it fits in about 1.5 GB too: about 10
-  million states for a dozen barrels. A `--max-states` has to be above that to be higher.
+  million states for a dozen barrels.
 - A search has no time limit, and prints nothing while it runs.
 - The limit of 64 by 64 is this program's own. It keeps a row of floor within one word.
 - A search that reaches its limit is reported as undecided, and never as hopeless.

@@ -77,8 +77,8 @@ is shut out of.
 
 A search gives up at about 1 GB (up to about 1.5 GB in the deep search, or for a par), or at
 `--max-states N`. The exit code is 0 if all is solved, 1 for hopeless, 2 for bad input or lost
-output, and 3 if a level or its par is undecided.
-For `choices`, it's 3 if anything printed is undecided, else 1 if the last position is hopeless.
+output, and 3 if a level or its par is undecided. For `choices`, it's 3 if anything printed is
+undecided, else 1 if the last position is hopeless.
 
 ## Levels
 
@@ -133,9 +133,9 @@ solved at once may have a slow par. These times are for four cores, and include 
 
 | Levels | Time for a par |
 |-|-|
-| 100 generated, 8 by 8 with 3 barrels | under 0.01 s each |
-| 100 generated, 10 by 12 with 8 barrels, half of them within 10 pushes | at most 0.2 s |
-| 20 generated, 32 by 32 with 3 barrels | at most 0.1 s |
+| 90 generated, 8 by 8 with 3 barrels | under 0.01 s each |
+| 92 generated, 10 by 12 with 8 barrels and up to 23 pushes | at most 0.2 s |
+| 19 generated, 32 by 32 with 3 barrels | at most 0.1 s |
 | 10 generated, 64 by 64 with 5 barrels | up to 2.2 s |
 | The workbook, up to 14 by 19 with 7 to 12 barrels | 43 within 1 s, 11 more within 8 s, and 4 in 12 to 27 s |
 | Its level 6, whose 412 moves come down to 115 | 5 to 7 s and 160 MB |
