@@ -147,30 +147,38 @@ Levels 32 and 52 are still undecided at 25 million states, which take a minute a
 
 ## What's proved, checked and tested
 
-**Proved,** for each size of bitboard that's used. The longer proofs are in src/proofs/.
-- **The referee** (src/rules.stet) allows exactly the legal moves. An upright barrel moves one square,
-  and a lying one until it's stopped. Nothing passes through or ends up in a wall or a barrel, and no
-  barrel is lost or gained. It accepts a solution exactly when each move is legal in turn and every
-  barrel ends on a mark.
-- **The letters** under "Solved in" are the solution's moves. That main prints that text is only tested.
-- **The two lines of a par** have its moves' letters, under the number of capitals among them and the
-  number of letters. How a number is worded, and that main prints those lines, are only tested.
-- **The pushes that `choices` weighs** are all those that the keeper can walk to and make, each once.
-  Each one's moves step over free floor to behind its barrel and push it, and it comes to rest where
-  the referee says. Their order, and the lines that are printed for them, are only tested.
-- **Every deadlock pattern is hopeless.** No moves solve a position that it matches, wherever the
-  other barrels are, and the plain search is given a pattern only for a state that matches it. That's
-  proved for the rules as src/proofs/game.stet states them on bitboards. That those allow every move
-  that the referee does is only tested.
-- **The deep search** uses a pattern only after a push that matches its own copy of it. Making that
-  copy is only tested. So are its other ways of ruling a position out: pairs, outlooks and subgames.
-- **Both floods** find exactly the floor that can be walked to. The short flood after a push gives the
-  same answer as a full one, if it's given the old reach and a legal push. That the searches give it
-  those is only tested.
-- **States.** The plain search puts two keepers on the same square exactly when only a walk separates
-  them. Unpacking a key gives back the state, if that has the level's numbers of barrels. Its table
-  finds only an equal key, and the deep search's only a state with the same keeper and barrels,
-  given that no two barrels share a square. That the table keeps the whole of each key is only tested.
+Every solution is replayed before it's printed. But no verdict is proved as a whole: that a solution
+has the fewest pushes, that a par has the fewest moves, and that a hopeless level or a fatal push
+really is so, are only tested.
+
+**Proved,** for levels of every size. The longer proofs are in src/proofs/.
+- **The referee,** which replays moves (src/rules.stet), allows exactly the legal ones. An upright
+  barrel moves one square, and a lying one until it's stopped. Nothing passes through or ends up in a
+  wall or a barrel, and no barrel is lost or gained. It accepts a solution exactly when each move is
+  legal in turn and every barrel ends on a mark.
+- **The letters** under "Solved in" or "Par is" are the moves that were found.
+- **A par's counts** are those of its letters: a push for each capital, and a move for each letter.
+- **`choices` finds every push** that the keeper can walk to and make, each once, unless the position
+  is solved or has been judged hopeless. Each push's moves are legal, and leave the barrel where the
+  referee says. The order of the pushes and their verdicts are only tested.
+- **Every deadlock pattern is hopeless.** No moves solve a position that has the pattern, wherever
+  the other barrels are.
+- **A pattern rules out only positions that have it.** The deep search works from its own copy of
+  each pattern, and making that copy is only tested. So are all the other ways of ruling a position
+  out, such as bounds and games with a few barrels.
+- **The keeper's floor** is found exactly: it's all that can be walked to, and nothing else. The
+  shortcut that finds it again after a push gives the same answer, if it's given the old floor and a
+  legal push. That the searches give it those is only tested.
+- **Two positions count as one** in the plain search exactly when only a walk separates them. After a
+  push, this relies on that shortcut.
+- **A stored position isn't mistaken for another.** Packing one loses nothing, if it has the level's
+  numbers of barrels. A lookup finds only the same keeper and barrels, if no two barrels share a
+  square. That the table keeps the whole of what was packed is only tested.
+
+Those rules share two gaps. Reading a level, wording a number, laying out the lines of `choices` and
+printing are only tested. And the last five rules are about the searches' own copy of the level, on
+bitboards (src/proofs/game.stet). That this copy has the level's floor, marks and barrels, and allows
+every move that the referee does, is only tested.
 
 **Checked on every run,** which stops if a check fails
 - The referee replays each solution, walking included, before the solver returns it.
