@@ -68,3 +68,60 @@ four cores.
    `*`, with an aisle between rows. `solve` stops undecided after 42 s and 1.1 GB.
 5. **Under a low limit, `choices` calls a winning push only "safe".** For `#@$.#` with walls around
    it, `--max-states 1` prints "undecided", and under it `R: safe, 0 to go`.
+
+## 2027-01-07, a second look at the same code
+
+**No bug was found.**
+
+### What was tried
+- About 33,000 levels of 2 to 16 barrels, pulled back from their marks and some then altered, with
+  sealed rooms and tall boards among them. A separate brute force settled 31,000, and the rest had a
+  known solution. Each also went through a scratch build that begins the deep search, its games with
+  a few barrels and its test for hopeless states at once. No verdict or count of pushes was wrong.
+- What `traps` draws, for about 8,000 traps: the position, the barrels to blame, the `~` floor, the
+  order, and that none is repeated. A separate search couldn't clear any of 1,600 of them, or get a
+  barrel from a sample of the x squares to a mark.
+- Levels in the style of published Sokoban sets, of up to 134 pushes, with and without `--par`.
+- 6,500 roomy levels of 3 to 5 barrels, and a hunt for levels on which the deep search is slower than
+  the plain one. The worst took 22 times as long on one core, but that was 1.4 s.
+- A hunt for pars that take more memory. None went past the 1.8 GB above.
+- About 25,000 lines of play through `review`, to provoke the gap in 1 below.
+- 40 pars under valgrind, which hides the widest vector instructions. The output was the same.
+- `/dev/stdin`, `<(…)`, closed input and output, a folder, UTF-16, odd file names, moves with line
+  breaks, and the program piped into itself.
+
+### For the owner to decide
+NOTES.md or README.md admits both of these.
+
+1. **Playing on can hide a loss from `review`, even at the default limit.** The last review couldn't
+   provoke this. `review` of `RuruulllldddRluuuuurD` takes under a second to say "The level is lost
+   at push 3", and draws four barrels to blame, among them the one that just rolled. With
+   `drrrddlddLrrUlL` added, it takes 39 s and 0.9 GB to say "Undecided", and advises a higher limit.
+   The more useful answer is still push 3, which it gives if the `*` at the top is taken out. So a
+   designer who pastes in a tester's whole game may learn less than from its start. It's rare: it
+   took about 8,000 random lines to meet it once under a limit of 100, and this level grew from that.
+
+       ##########
+       #       *#
+       # $$ $$  #
+       # .. ..  #
+       #        #
+       # $$ $$  #
+       # .. ..  #
+       #        #
+       # ########
+       #   .    #
+       # # o#.o #
+       ##       #
+       ## .  #  #
+       #    #  ##
+       #   $@$ ##
+       #O$o.O   #
+       #      ..#
+       ##########
+
+2. **Five barrels in an open room are enough to get no par.** Draw a room of 15 rows and 19 columns,
+   walls included, with the keeper at 2,2, barrels on the diagonal from 3,3 to 7,7, and marks on the
+   one from 9,13 to 13,17. `solve` needs 1,303 states, and `--par` is undecided after 23 s and 1.2 GB.
+   README.md's table gives 2.2 s for five barrels, though on generated levels. Two of the
+   three Sokoban levels with a long haul to a room of marks (10 and 11 barrels) got no par either.
