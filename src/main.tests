@@ -149,6 +149,71 @@ test "review still finds the lost push after its deadlock has been pushed apart"
   })
 }
 
+// The third push shuts in four barrels, though no pattern shows around the one that moved. The top
+// room has too many ways to play for a search to try them all.
+const two_rooms = """
+  ##########
+  #       *#
+  # $$ $$  #
+  # .. ..  #
+  #        #
+  # $$ $$  #
+  # .. ..  #
+  #        #
+  # ########
+  #   .    #
+  # # o#.o #
+  ##       #
+  ## .  #  #
+  #    #  ##
+  #   $@$ ##
+  #O$o.O   #
+  #      ..#
+  ##########
+  """
+
+const losing_start = "RuruulllldddRluuuuurD"
+const whole_game = "{losing_start}drrrddlddLrrUlL"
+
+test "review of a whole game finds the loss that it finds in the game's start" with scenarios {
+  expected = """
+    Level 1
+    The level is lost by push 3 (move 21), and perhaps sooner. The search of the position before it reached --max-states.
+    Hopeless: this arrangement can never be cleared.
+
+    position     to blame
+    ##########   ##########
+    #       *#   #       .#
+    # $$ $$  #   #        #
+    # .. ..  #   # .. ..  #
+    #        #   #        #
+    # $$ $$  #   #        #
+    # .. ..  #   # .. ..  #
+    #        #   #        #
+    # ########   # ########
+    #   .    #   #   .    #
+    # # @#.o #   # #  #.  #
+    ##       #   ##       #
+    ## .  #  #   ## .  #  #
+    #    #  ##   #    #  ##
+    #    $ $##   #       ##
+    #O$o.O   #   #O$o..   #
+    #   o  ..#   #~~~o  ..#
+    ##########   ##########
+    """
+  with_tool(() => {
+    expect run_command("review - {whole_game} --max-states 1", input: two_rooms)
+      == CommandResult { exit_code: 1, stdout: "{expected}\n" }
+
+    // The second game ends by rolling a barrel into a corner.
+    lost = run_command("review - {losing_start} --max-states 3000", input: two_rooms)
+    expect lost.exit_code == 1 and lost.stdout.contains("lost by push 3 (move 21)")
+    for moves in [whole_game, "{whole_game}ddL"] {
+      expect run_command("review - {moves} --max-states 3000", input: two_rooms) == lost
+    }
+  })
+}
+
 test "review finishes a line that can still be won, from where the keeper stands" with scenarios {
   with_tool(() => {
     rest = "After these moves:\nSolved in 1 push and 2 moves (2 states):\nrR\n"
@@ -300,6 +365,38 @@ test "choices sees a loss that later pushes have hidden, as review does" with sc
   with_tool(() => {
     shown = run_command("choices - ulDlDlddrU --max-states 50", input: hidden_deadlock)
     expect shown.exit_code == 1 and shown.stdout.contains("After 3 pushes: hopeless.")
+  })
+}
+
+test "choices calls the end of a whole game hopeless if its start is lost" with scenarios {
+  expected = """
+    Level 1
+
+    After 6 pushes: hopeless.
+    ##########
+    #       *#
+    # $$ $$  #
+    # .. ..  #
+    #        #
+    # $$ $$  #
+    # .. ..  #
+    #        #
+    # ########
+    #   .    #
+    # #  #.o #
+    ##       #
+    ## .  #  #
+    #    # $##
+    #   $@  ##
+    #O$oO.   #
+    #   o  ..#
+    ##########
+
+    Pushes listed: 0 best, 0 safe, 0 fatal, 0 undecided.
+    """
+  with_tool(() => {
+    expect run_command("choices - {whole_game}", input: two_rooms)
+      == CommandResult { exit_code: 1, stdout: "{expected}\n" }
   })
 }
 
