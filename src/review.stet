@@ -42,8 +42,19 @@ pub fn outcome_of(
   end: Position,
   limits: Limits,
 ) -> (Int, Analysis) {
+  // A line is left undecided only if none of the stages before its last push is lost within reach.
+  claim if result.1.verdict is :undecided {
+    every k in 0..stages.size - 1 { not is_lost_within_reach(cellar, stages[k].position, limits) }
+  }
+
   solver.first_obvious_loss(cellar, stages.map(stage => stage.position))
     else (stages.size - 1, solver.analyze(cellar, end, limits))
+}
+
+// A search of 1,000 states, or of the limit if that's lower, finds the position hopeless.
+spec fn is_lost_within_reach(cellar: Cellar, position: Position, limits: Limits) -> Bool {
+  states = min(limits.states else 1000, 1000)
+  solver.analyze(cellar, position, Limits { ..limits, states }).verdict is :hopeless(_)
 }
 
 // Returns the stages at the start and after each push, and the one at the very end.

@@ -1,4 +1,5 @@
 import random
+import ./choices
 import ./helpers { level_of }
 import ./levels
 import ./model
@@ -43,5 +44,51 @@ test "playing on never changes the review of a lost line, even with no room to s
       onward = walking.moves_through(level.cellar, trap.position, [level_of(drawing).start])
       expect review_line(level.cellar, level.start, trap.way_in + onward, limits) == lost
     }
+  }
+}
+
+fn looks_lost(drawing: Str, limits: Limits) -> Bool {
+  level = level_of(drawing)
+  solver.analyze(level.cellar, level.start, limits).verdict is :hopeless(_)
+}
+
+// Returns the drawings along a game in a crowded room. Random games seldom hide a loss, so this one
+// is on the lookout for a fatal push that isn't plainly so, and avoids any other that looks lost.
+fn sly_game(seed: u64, limits: Limits) -> List<Text> {
+  var rng = random.new(seed), is_lost = false
+  start = model.random_room(edit rng, 9, 9, 24)
+  var line: List<Text> = [model.winning_line(edit rng, start, 6)[0]]
+  for _ in 0..8 {
+    level = level_of(line[line.size - 1])
+    var options = model.after_each_push(line[line.size - 1])
+    rng.shuffle(edit options)
+    subtle = options.find_where(next => {
+      not is_lost
+        and looks_lost(next, limits)
+        and solver.first_obvious_loss(level.cellar, [level.start, level_of(next).start]) is none
+    })
+
+    is_lost |= subtle is not none
+    chosen = subtle else options.find_where(next => not looks_lost(next, limits)) else 0
+    line.push(options.get(chosen) else break)
+  }
+
+  line
+}
+
+test "once any position of a line looks lost by itself, playing on changes nothing" (seed: u64) {
+  limits = Limits { states: 1 }
+  line = sly_game(seed, limits)
+  level = level_of(line[0])
+  path = line[1..].map(drawing => level_of(drawing).start)
+  first = line.find_where(drawing => looks_lost(drawing, limits)) else return
+  short = walking.moves_through(level.cellar, level.start, path[..first])
+  lost = review_line(level.cellar, level.start, short, limits)
+  expect lost.analysis.verdict is :hopeless(_)
+  for pushes in first + 1..=path.size {
+    moves = walking.moves_through(level.cellar, level.start, path[..pushes])
+    expect review_line(level.cellar, level.start, moves, limits) == lost
+    (stages, end) = replay(level.cellar, level.start, moves)
+    expect choices.after(level.cellar, stages, end.position, limits).fate.is_lost()
   }
 }
