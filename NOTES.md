@@ -31,6 +31,8 @@
    push that led to it.
 10. A par never has more moves than the solution that's printed without `--par`.
 11. The counts of pushes and moves in a par are those of the letters under it.
+12. Playing on never hides a loss that `review` finds within 1,000 states, or within `--max-states`
+    if that's lower. Nor does it from `choices` without `--along`.
 
 ## Other rules
 - Either kind of barrel may take any mark.
@@ -68,8 +70,10 @@
   count of states leaves those games out, and starts again when the deep search takes over.
 - `review` looks after each push for a dead square, a pattern around the barrel that moved, or
   barrels that can't each get to a mark. If it sees one, the moves after that change nothing, so long
-  as they're legal. If it sees none, it searches from the line's end, and may be undecided there even
-  though a shorter line is found to be lost.
+  as they're legal. If it sees none, it searches from the line's end.
+- While a search of `review` is long or undecided, each earlier position of the line gets one as with
+  `--max-states 1000`, or the limit if that's lower. If that finds a loss, the answer is the shorter
+  line's. A loss that takes more states may still be hidden by playing on.
 - If `review` can't decide the position before a hopeless one, it says "perhaps sooner". If the
   moves leave the level solvable, it prints the rest of a solution.
 - `choices` refuses what `review` does before it prints anything, even an illegal move past the

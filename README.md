@@ -117,6 +117,11 @@ takes from 5 to 25 seconds, and so do a few reviews in a hundred, or longer. A l
 undecided though it can be solved: one in 1,600 did. Reaching the limit, or showing that a roomy
 level with five or six barrels is hopeless, can take several minutes.
 
+Later pushes can hide a deadlock. So while a search of `review` runs long, it takes turns with
+searches of 1,000 states from each earlier position of the line (src/review.stet). Before it says
+"Undecided" or "perhaps sooner", it finishes those. They take about a millisecond for each push in
+a small level, but a tenth of a second in one of 64 by 64 with 60 barrels.
+
 `choices` gives each push a search of its own (src/choices.stet), unless it ends on a dead square,
 begins the solution that's already known, or was fatal a turn earlier and leads to the same position
 in either order. Only one large search runs at a time, so it needs the memory of one `review`, and
@@ -158,6 +163,9 @@ really is so, are only tested.
   legal in turn and every barrel ends on a mark.
 - **The letters** under "Solved in" or "Par is" are the moves that were found.
 - **A par's counts** are those of its letters: a push for each capital, and a move for each letter.
+- **A line of play isn't left undecided** if a search of 1,000 states, or of `--max-states` if that's
+  lower, finds it lost at the start or after any push but its last. The line's own search covers the
+  last. That, and which push `review` then blames, are only tested.
 - **`choices` finds every push** that the keeper can walk to and make, each once, unless the position
   is solved or has been judged hopeless. Each push's moves are legal, and leave the barrel where the
   referee says. The order of the pushes and their verdicts are only tested.
@@ -197,7 +205,8 @@ every move that the referee does, is only tested.
   known solutions with up to 16 barrels on 256 squares.
 - The searches list every push, leave out none that they need, and store no state twice.
 - The push that `review` blames is the first fatal one, and playing on after a plain loss changes
-  neither the answer nor, by much, the time. Its mended line and the way into each trap are legal.
+  neither the answer nor, by much, the time. Nor does it after a loss that takes a brief search to
+  find. Its mended line and the way into each trap are legal.
 - The counts and verdicts of `choices` meet the slow model on small random levels, and `review` along
   a level with 8 barrels. Under low limits too, dead squares are reported, a position with a count
   has a best push, and a block agrees with the push before it. Scripts try its memory, that it prints

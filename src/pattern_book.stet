@@ -43,6 +43,9 @@ pub fn PatternBook.new<n>(board: Board<n>, live: Squares<n>) -> PatternBook<n> {
   }
 }
 
+// How many states all of its proofs have visited.
+pub fn PatternBook.effort<n>(self) -> Int { @prover.effort }
+
 // Returns the number of a known pattern that the state matches, among those that use this square.
 pub inline fn PatternBook.find<n>(self, state: State<n>, square: Int) -> Int? {
   claim if result is not none { game.is_hopeless(@prover.board, state) }

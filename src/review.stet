@@ -1,6 +1,13 @@
 // Finds the push at which a line of play makes a level hopeless.
+import parallel
 import ./rules { Cellar, Illegal, Move, Position }
 import ./solver { Analysis, Limits, Verdict }
+
+// A loss that a search of this many states can find is never hidden by later pushes.
+const brief_states = 1000
+
+// This many brief searches are run side by side.
+const batch_size = 4
 
 // Moves are numbered from 1.
 pub data IllegalMove { number: Int, reason: Illegal }
@@ -14,18 +21,21 @@ pub data Review { stage: Stage, analysis: Analysis, before: (Stage, Verdict)? = 
 
 pub fn review_line(cellar: Cellar, start: Position, moves: [Move], limits: Limits) -> Review {
   (stages, end) = replay(cellar, start, moves)
-  (last, outcome) = outcome_of(cellar, stages, end.position, limits)
+  (lost, outcome) = outcome_of(cellar, stages, end.position, limits)
   if outcome.verdict is not :hopeless(_) { return Review { stage: end, analysis: outcome } }
 
   // No push can save a hopeless position, so the hopeless stages are the last ones. The fatal push
   // is usually close, and earlier stages take longer, so the strides start small.
-  var low = 0, high = last, analysis = outcome, before: (Stage, Verdict)? = none
+  var low = 0, high = lost, last = lost, analysis = outcome, before: (Stage, Verdict)? = none
   while low < high {
     stride = max((last - high) / 2, 1)
     middle = max((low + high) / 2, high - stride)
-    probe = solver.analyze(cellar, stages[middle].position, limits)
+    (offset, probe) = analyze_after(cellar, stages[low..middle], stages[middle].position, limits)
     if probe.verdict is :hopeless(_) {
-      (high, analysis) = (middle, probe)
+      (high, analysis) = (low + offset, probe)
+
+      // If an earlier stage has turned out to be lost, go on as if the line had ended there.
+      if high < middle { last = high }
     } else {
       (low, before) = (middle + 1, (stages[middle], probe.verdict))
     }
@@ -34,8 +44,8 @@ pub fn review_line(cellar: Cellar, start: Position, moves: [Move], limits: Limit
   Review { stage: stages[high], analysis, before }
 }
 
-// Analyzes the first stage that's plainly lost, or else the line's end. Returns its count of pushes
-// too. A later push can hide a deadlock, so the line is followed from its start.
+// Analyzes a stage that's soon found to be lost, or else the line's end. Returns its count of
+// pushes too. A later push can hide a deadlock, so the line is followed from its start.
 pub fn outcome_of(
   cellar: Cellar,
   stages: [Stage],
@@ -48,7 +58,41 @@ pub fn outcome_of(
   }
 
   solver.first_obvious_loss(cellar, stages.map(stage => stage.position))
-    else (stages.size - 1, solver.analyze(cellar, end, limits))
+    else analyze_after(cellar, stages[..stages.size - 1], end, limits)
+}
+
+// Analyzes the position that some stages lead to, unless a brief search first finds one of them
+// lost. Returns the index of that stage, or else their number. The two kinds of search take
+// even turns, so that neither keeps the other's answer waiting.
+fn analyze_after(
+  cellar: Cellar,
+  earlier: [Stage],
+  position: Position,
+  limits: Limits,
+) -> (Int, Analysis) {
+  claim if result.1.verdict is :undecided {
+    every stage in earlier { not is_lost_within_reach(cellar, stage.position, limits) }
+  }
+
+  brief = Limits { ..limits, states: min(limits.states else brief_states, brief_states) }
+  var job = solver.begin(cellar, position, limits), pause: Int = limits.pause, checked = 0
+  while checked < earlier.size and not job.is_decided() {
+    invariant every k in 0..checked {
+      not is_lost_within_reach(cellar, earlier[k].position, limits)
+    }
+
+    batch = earlier[checked..].first_items(batch_size)
+    found = parallel.map(batch, stage => solver.analyze(cellar, stage.position, brief))
+    if found.find_where(analysis => analysis.verdict is :hopeless(_)) is some(i) {
+      return (checked + i, found[i])
+    }
+
+    checked += batch.size
+    pause += found.sum(analysis => analysis.work)
+    job = solver.proceed(job, cellar, position, pause)
+  }
+
+  (earlier.size, solver.finish(job, cellar, position))
 }
 
 // A search of 1,000 states, or of the limit if that's lower, finds the position hopeless.

@@ -41,6 +41,9 @@ pub data Analysis {
   state_count: Int,
   dead_squares: Set<Point>,
 
+  // How long the plain search took, as `Search.work` counts it.
+  work: Int,
+
   // How many traps the search met, and those of them that it met after the fewest pushes.
   trap_count: Int,
   traps: List<Trap>,
@@ -56,6 +59,8 @@ pub fn analyze(cellar: Cellar, start: Position, limits: Limits) -> Analysis {
 // Finds the first of some positions that's hopeless at a glance, and returns its index and its
 // analysis. Each has to be one push after the last.
 pub fn first_obvious_loss(cellar: Cellar, line: [Position]) -> (Int, Analysis)? {
+  claim if result is some((_, analysis)) { analysis.verdict is :hopeless(_) }
+
   // This looks at so few states that the largest bitboard can serve for every level.
   board = Board<64>(cellar)
   var state = board.state(line[0]), at = 0
@@ -92,18 +97,28 @@ pub fn begin(cellar: Cellar, start: Position, limits: Limits) -> Job {
   }
 }
 
-// Does the rest. The cellar and the position have to be those that the job began with.
+pub fn Job.is_decided(self) -> Bool { self is :done(done) and done.verdict is not :undecided }
+
+// Goes on until the job is done, or has more than `pause` states. The cellar and the position have
+// to be those that the job began with.
+pub fn proceed(take job: Job, cellar: Cellar, start: Position, pause: Int) -> Job {
+  match take job {
+    :done(done) => :done(done)
+    :tiny(inquiry) => resume(inquiry, cellar, start, pause, (take paused) => :tiny(paused))
+    :small(inquiry) => resume(inquiry, cellar, start, pause, (take paused) => :small(paused))
+    :medium(inquiry) => resume(inquiry, cellar, start, pause, (take paused) => :medium(paused))
+    :large(inquiry) => resume(inquiry, cellar, start, pause, (take paused) => :large(paused))
+    :huge(inquiry) => resume(inquiry, cellar, start, pause, (take paused) => :huge(paused))
+  }
+}
+
+// Does all the rest.
 pub fn finish(take job: Job, cellar: Cellar, start: Position) -> Analysis {
   claim if result.verdict is :solved(moves) { rules.is_solution(cellar, start, moves) }
+  claim if job.is_decided() { result.verdict is not :undecided }
 
-  analysis = match take job {
-    :done(done) => done
-    :tiny(paused) => resume(paused, cellar, start)
-    :small(paused) => resume(paused, cellar, start)
-    :medium(paused) => resume(paused, cellar, start)
-    :large(paused) => resume(paused, cellar, start)
-    :huge(paused) => resume(paused, cellar, start)
-  }
+  :done(analysis) =
+    proceed(job, cellar, start, Int.max_value()) else panic("the search paused again")
 
   if analysis.verdict is :solved(moves) and not rules.is_solution(cellar, start, moves) {
     panic("the search found a solution that doesn't replay")
@@ -137,9 +152,15 @@ fn begin_on<n>(
   :done(inquiry.analysis(cellar, start, found))
 }
 
-fn resume<n>(take inquiry: Box<Inquiry<n>>, cellar: Cellar, start: Position) -> Analysis {
-  verdict = inquiry.run(cellar, start, Int.max_value()) else panic("the search paused again")
-  inquiry.analysis(cellar, start, verdict)
+fn resume<n>(
+  take inquiry: Box<Inquiry<n>>,
+  cellar: Cellar,
+  start: Position,
+  pause: Int,
+  as_job: fn(take Box<Inquiry<n>>) -> Job,
+) -> Job {
+  verdict = inquiry.run(cellar, start, pause) else return as_job(inquiry)
+  :done(inquiry.analysis(cellar, start, verdict))
 }
 
 // Returns none if it has paused, which it does once it has more than `pause` states.
@@ -189,6 +210,7 @@ fn Inquiry.analysis<n>(self, cellar: Cellar, start: Position, take verdict: Verd
     verdict,
     state_count: @scout?.deep.state_count() else @plain.state_count(),
     dead_squares: @plain.board.points(@plain.board.floor.without(@plain.bound.live)),
+    work: @plain.work(),
     trap_count: tallies.size,
     traps: tallies.first_items(@traps).map(tally => @trap(cellar, start, tally)),
   }
