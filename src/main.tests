@@ -342,12 +342,79 @@ test "choices exits with 3 if only pushes are undecided" with scenarios {
   })
 }
 
-test "in an undecided position, even a push that solves the level isn't best" with scenarios {
-  level = "#######\n#     #\n#  $. #\n#@    #\n#######"
+test "a push that solves the level is best, however low the limit" with scenarios {
+  level = "#####\n#@$.#\n#####"
+  expected = """
+    Level 1
+
+    After 0 pushes: 1 to go.
+    #####
+    #@$.#
+    #####
+    - 2,3 to 2,4 by R: best, 0 to go
+
+    Pushes listed: 1 best, 0 safe, 0 fatal, 0 undecided.
+    """
+  with_tool(() => {
+    expect run_command("choices - --max-states 1", input: level)
+      == CommandResult { stdout: "{expected}\n" }
+  })
+}
+
+test "a push that solves the level is best even beside undecided ones" with scenarios {
+  level = "#######\n#     #\n#     #\n#  $. #\n#     #\n#@    #\n#######"
   with_tool(() => {
     shown = run_command("choices - --max-states 2", input: level)
-    expect shown.exit_code == 3 and shown.stdout.contains("After 0 pushes: undecided.")
-    expect shown.stdout.contains("- 3,4 to 3,5 by ruR: safe, 0 to go\n")
+    expect shown.exit_code == 3 and shown.stdout.contains("After 0 pushes: 1 to go.")
+    expect shown.stdout.contains("- 4,4 to 4,5 by ruuR: best, 0 to go\n")
+    expect shown.stdout.ends_with("1 best, 0 safe, 0 fatal, 3 undecided.\n")
+  })
+}
+
+test "a position whose pushes are all decided is one more than their least" with scenarios {
+  level = "######\n#.  .#\n# $@$#\n#    #\n######"
+  expected = """
+    Level 1
+
+    After 0 pushes: 3 to go.
+    ######
+    #.  .#
+    # $@$#
+    #    #
+    ######
+    - 3,3 to 3,2 by L: best, 2 to go
+    - 3,3 to 2,3 by dlU: best, 2 to go
+    - 3,3 to 3,4 by dlluR: safe, 4 to go
+    - 3,3 to 4,3 by ulD: fatal, dead square
+    - 3,5 to 2,5 by drU: best, 2 to go
+    - 3,5 to 4,5 by urD: fatal, dead square
+
+    Pushes listed: 3 best, 1 safe, 2 fatal, 0 undecided.
+    """
+  with_tool(() => {
+    expect run_command("choices - --max-states 8", input: level)
+      == CommandResult { stdout: "{expected}\n" }
+  })
+}
+
+test "a position whose pushes are all fatal is hopeless, and lists none" with scenarios {
+  level = "#######\n#     #\n# o. @#\n## #  #\n#.$   #\n#######"
+  expected = """
+    Level 1
+
+    After 0 pushes: hopeless.
+    #######
+    #     #
+    # o. @#
+    ## #  #
+    #.$   #
+    #######
+
+    Pushes listed: 0 best, 0 safe, 0 fatal, 0 undecided.
+    """
+  with_tool(() => {
+    expect run_command("choices - --max-states 3", input: level)
+      == CommandResult { exit_code: 1, stdout: "{expected}\n" }
   })
 }
 
@@ -573,6 +640,37 @@ test "--along stops where no push is best, and dead squares need no search" with
     """
   with_tool(() => {
     expect run_command("choices - --max-states 1 --along", input: level)
+      == CommandResult { exit_code: 3, stdout: "{expected}\n" }
+  })
+}
+
+test "--along goes on from a block that its pushes settle, after an undecided push" with scenarios {
+  level = "######\n#@$ .#\n######"
+  expected = """
+    Level 1
+
+    After 0 pushes: undecided.
+    ######
+    #@$ .#
+    ######
+    > 2,3 to 2,4 by R: undecided
+
+    After 1 push: 1 to go.
+    ######
+    # @$.#
+    ######
+    > 2,4 to 2,5 by R: best, 0 to go
+
+    After 2 pushes: solved.
+    ######
+    #  @*#
+    ######
+
+    Pushes listed: 1 best, 0 safe, 0 fatal, 1 undecided.
+    Line: RR
+    """
+  with_tool(() => {
+    expect run_command("choices - R --along --max-states 1", input: level)
       == CommandResult { exit_code: 3, stdout: "{expected}\n" }
   })
 }

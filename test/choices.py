@@ -43,6 +43,14 @@ def check_against_review():
             assert expected in review, (block, moves, review)
 
 
+def check_settled():
+    """The start's own search reaches this limit, but none of those after its 18 pushes does."""
+    command = [PROGRAM, "choices", WORKBOOK, "--level", "42"]
+    output = subprocess.check_output(command + ["--max-states", "20000"], text=True)
+    assert "After 0 pushes: 21 to go." in output and "listed: 8 best," in output, output
+    assert output == subprocess.check_output(command, text=True)
+
+
 def check_memory():
     """Many searches that each reach the limit take about the memory of one."""
     # The barrels that are packed onto marks never move, but they make each state large.
@@ -74,6 +82,7 @@ def check_largest():
 
 
 check_against_review()
+check_settled()
 check_memory()
 check_streaming()
 check_largest()
