@@ -17,15 +17,20 @@ pub type Fate = solvable(solution: List<Move>) | stranded | hopeless | undecided
 // The fate is that of the position after the push.
 pub data Choice { push: Push, fate: Fate }
 
-pub data Turn {
-  pushes_made: Size,
-  position: Position,
-  fate: Fate,
+pub type Turn {
+  pub readonly pushes_made: Size,
+  pub readonly position: Position,
+  pub readonly fate: Fate,
 
   // A solved or hopeless position has no choices. If one is followed, this has its index.
-  choices: List<Choice>,
-  followed: Int? = none,
+  pub readonly choices: List<Choice>,
+  pub readonly followed: Int? = none,
 }
+  // A position is undecided only if one of its pushes is, and none of them solves the level.
+  claim if @fate is :undecided {
+    @choices.any(choice => choice.fate is :undecided)
+      and @choices.all(choice => choice.fate.to_go() != 0)
+  }
 
 pub type Rating = best(to_go: Int) | safe(to_go: Int) | dead_square | fatal | undecided
 

@@ -50,6 +50,10 @@ fn check_turn(level: Level, turn: Turn, fewest: Map<Text, Int?>, limits: Limits)
 
   expect drawings.sorted() == model.after_each_push(drawing).sorted()
   expect turn.choices.any(choice => turn.rating(choice) is :best(_)) == (turn.fate is :solvable(_))
+  if turn.fate is :undecided {
+    expect turn.choices.any(choice => turn.rating(choice) is :undecided)
+    expect drawings.all(next => next.has('$') or next.has('o'))
+  }
 }
 
 fn each_limits(seed: u64) -> Limits {
