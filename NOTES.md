@@ -28,11 +28,13 @@
    solved after it.
 9. Whatever the limit of states, `choices` reports a dead square as one, a position with a count to
    go has a best push, unless it's solved, and a block's first line agrees with the verdict of the
-   push that led to it.
+   push that led to it, unless that was undecided.
 10. A par never has more moves than the solution that's printed without `--par`.
 11. The counts of pushes and moves in a par are those of the letters under it.
 12. Playing on never hides a loss that `review` finds within 1,000 states, or within `--max-states`
     if that's lower. Nor does it from `choices` without `--along`.
+13. `choices` never calls a position undecided when one of its pushes solves the level, or when all
+    of them are decided.
 
 ## Other rules
 - Either kind of barrel may take any mark.
@@ -48,7 +50,7 @@
   million states for a dozen barrels.
 - A search has no time limit, and prints nothing while it runs.
 - The limit of 64 by 64 is this program's own. It keeps a row of floor within one word.
-- A search that reaches its limit is reported as undecided, and never as hopeless.
+- Reaching a limit never counts as a reason to call anything hopeless.
 - One malformed level makes the whole file an error, before any level is solved.
 - Levels are reported in order, but nothing is printed for a batch of 64 until each has been begun.
 - With several levels, the exit code is the highest of theirs.
@@ -78,10 +80,12 @@
   moves leave the level solvable, it prints the rest of a solution.
 - `choices` refuses what `review` does before it prints anything, even an illegal move past the
   position at which `--along` would stop.
-- Without `--along`, `choices` calls a position hopeless if `review` sees a loss on the way to it.
+- Without `--along`, `choices` calls a position hopeless if `review` finds a loss on the way to it.
 - `choices` lists pushes by the barrel's row, then its column, then left, up, right and down. It
   lists none in a solved or hopeless position, and prints each block as soon as it's known.
-- An undecided position has no best push. It stays undecided even if all of its pushes are decided.
+- A position whose own search reaches the limit is settled by its pushes, if one solves the level or
+  none is undecided. Its count is one more than their least, and if all are fatal, it's hopeless. It's
+  then shown, counted and followed like any other, even if the push into it was printed as undecided.
 - `--along` ignores the walking in MOVES. It stops at the first solved or hopeless position, even
   with moves left, or where MOVES is used up and no push is best.
 - `choices` applies `--max-states` to each search separately. However many pushes there are, it

@@ -72,6 +72,10 @@ solvable. A dead square is an x of the `traps` map. `--along` prints such a bloc
 after each push: first yours, and then the first best one of each block. It marks those with `>`,
 and ends with their moves joined.
 
+If a position's own search reaches the limit, its pushes settle it, provided that one of them solves
+the level or none is undecided. Otherwise it's `undecided`, and no push is rated best, so **a `safe`
+push in an undecided position may really be best.**
+
 Moves are `l u r d` to walk, and `L U R D` to push. Under "to blame", `~` is floor that the keeper
 is shut out of.
 
@@ -169,6 +173,8 @@ really is so, are only tested.
 - **`choices` finds every push** that the keeper can walk to and make, each once, unless the position
   is solved or has been judged hopeless. Each push's moves are legal, and leave the barrel where the
   referee says. The order of the pushes and their verdicts are only tested.
+- **`choices` calls a position undecided** only if one of its pushes is undecided, and none has 0 to
+  go. Its pushes make it hopeless only if they're all fatal. The count that they give is only tested.
 - **Every deadlock pattern is hopeless.** No moves solve a position that has the pattern, wherever
   the other barrels are.
 - **A pattern rules out only positions that have it.** The deep search works from its own copy of
@@ -209,7 +215,7 @@ every move that the referee does, is only tested.
   find. Its mended line and the way into each trap are legal.
 - The counts and verdicts of `choices` meet the slow model on small random levels, and `review` along
   a level with 8 barrels. Under low limits too, dead squares are reported, a position with a count
-  has a best push, and a block agrees with the push before it. Scripts try its memory, that it prints
+  has a best push, and a block agrees with a decided push before it. Scripts try its memory, that it prints
   as it goes, and that one core gives the same output.
 - No solution with as few pushes as a par has fewer moves. Pars meet a slow model that tries one move
   at a time, on small random levels and in the far corner of the largest boards. On 16 levels of the

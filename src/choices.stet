@@ -56,6 +56,27 @@ pub fn Fate.to_go(self) -> Int? {
   solution.count(move => move.is_push)
 }
 
+// If the position's own search has reached the limit, its pushes may still settle it.
+fn Turn.new(pushes_made: Size, position: Position, searched: Fate, choices: [Choice]) -> Turn {
+  fate = if searched is :undecided { fate_given(choices) } else { searched }
+  Turn { pushes_made, position, fate, choices: if fate.is_lost() { [] } else { copy choices } }
+}
+
+// Returns the fate of an unsolved position that has these pushes.
+fn fate_given(choices: [Choice]) -> Fate {
+  claim result.is_lost() == choices.all(choice => choice.fate.is_lost())
+
+  // An undecided push might lead to a shorter solution, unless another solves the level at once.
+  if choices.any(choice => choice.fate is :undecided)
+      and choices.all(choice => choice.fate.to_go() != 0) {
+    return :undecided
+  }
+
+  best = choices.min_by(choice => choice.fate.to_go() else Int.max_value()) else return :hopeless
+  :solvable(rest) = best.fate else return :hopeless
+  :solvable(best.push.moves + rest)
+}
+
 pub fn Turn.rating(self, choice: Choice) -> Rating {
   match choice.fate {
     :solvable(solution) => {
@@ -88,7 +109,7 @@ pub fn after(cellar: Cellar, stages: [Stage], end: Position, limits: Limits) -> 
   (_, analysis) = review.outcome_of(cellar, stages, end, limits)
   fate = fate_of(analysis.verdict)
   choices = weigh(cellar, end, fate, analysis.dead_squares, limits)
-  Turn { pushes_made: stages.size - 1, position: end, fate, choices }
+  Turn(stages.size - 1, end, fate, choices)
 }
 
 // Shows each turn as soon as it's known, from the first stage on. It follows the stages' pushes,
@@ -99,11 +120,11 @@ pub fn along<E>(cellar: Cellar, stages: [Stage], limits: Limits, show: fn(Turn) 
   var fate = fate_of(analysis.verdict), previous: Turn? = none
   loop {
     choices = weigh(cellar, position, fate, analysis.dead_squares, limits, previous)
-    var turn = Turn { pushes_made, position, fate, choices }
+    var turn = Turn(pushes_made, position, fate, choices)
     turn.followed = turn.choose(stages.get(pushes_made + 1))
     show(turn)
 
-    // The next position isn't searched again, so it can't disagree with its push's verdict.
+    // The next position isn't searched again, so it can't disagree with a decided push.
     choice = turn.choices[turn.followed else return]
     (position, fate) = (choice.push.made_in(cellar, turn.position), choice.fate)
     (pushes_made, previous) = (pushes_made + 1, turn)

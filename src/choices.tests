@@ -88,7 +88,7 @@ test "each turn along a line is the model's, and agrees with the push before it"
     }
 
     choice = turn.choices[turn.followed else break]
-    expect turns[i + 1].fate == choice.fate
+    expect choice.fate is :undecided or turns[i + 1].fate == choice.fate
     expect turns[i + 1].position == choice.push.made_in(level.cellar, turn.position)
   }
 }
@@ -105,7 +105,7 @@ test "a position with a count has a best push, even with no room to search after
 fn all_fatal(level: Level, followed: Int) -> Turn {
   pushes = legal_pushes.list(level.cellar, level.start)
   choices = pushes.map(push => Choice { push, fate: :hopeless })
-  Turn { pushes_made: 0, position: level.start, fate: :undecided, choices, followed }
+  Turn { pushes_made: 0, position: level.start, fate: :hopeless, choices, followed }
 }
 
 test "a push is doomed only if play after the earlier fatal one gets to the same place" (
