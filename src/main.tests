@@ -828,6 +828,33 @@ test "an undecided par leaves the solution and its drawings, and later levels go
   })
 }
 
+test "an easy level in an open room gets its solution, but no par" with scenarios {
+  level = """
+    ###############
+    #@            #
+    # $  $  $  $  #
+    #  .  .  .  . #
+    #             #
+    # $  $  $  $  #
+    #  .  .  .  . #
+    #             #
+    # $  $  $  $  #
+    #  .  .  .  . #
+    #             #
+    ###############
+    """
+  moves = "ddddddrrrrrrrrrrDulllDulllDulllDrrrrrrrruuuurDulllDulllDulllDrrrr"
+    + "rrrruuuurDulllDulllDulllDrddddddrrrrrrdrRdlllluRdlllluRdlllluRurr"
+    + "rrrrrruuRdlllluRdlllluRdlllluRurrrrrrrruuRdlllluRdlllluRdlllluR"
+  solution = "Solved in 24 pushes and 193 moves (899 states):\n{moves}"
+  with_tool(() => {
+    expect run_command("solve - --par --max-states 2000", input: level) == CommandResult {
+      exit_code: 3,
+      stdout: "Level 1\n{solution}\nPar undecided. Try a higher --max-states.\n",
+    }
+  })
+}
+
 test "each search has the whole of --max-states" with scenarios {
   with_tool(() => {
     expect run_command("solve one --par --max-states 3")
