@@ -46,8 +46,9 @@
 - The default limit is the number of states that the plain search fits in 1 GB. The deep search gets
   the same number, which can take it about 1.5 GB. The paused levels of a batch come on top: about
   0.5 GB for 64 hard levels of 40 barrels, and 3.5 GB for 64 of 400.
-- The search for a par has a lower default limit, so that it fits in about 1.5 GB too: about 10
-  million states for a dozen barrels.
+- By default, the search for a par stays within 1.5 GB. It stops at about 10 million states for a
+  dozen barrels, or sooner if its next step could take it near that much memory. With `--max-states`,
+  only its states are limited.
 - A search has no time limit, and prints nothing while it runs.
 - The limit of 64 by 64 is this program's own. It keeps a row of floor within one word.
 - Reaching a limit never counts as a reason to call anything hopeless.

@@ -150,9 +150,12 @@ solved at once may have a slow par. These times are for four cores, and include 
 | Its level 6, whose 412 moves come down to 115 | 5 to 7 s and 160 MB |
 | Its levels 32 and 52 | undecided after 25 s and 1.1 GB |
 | A row of 20 barrels that can be pushed in any order | 3 s |
+| An open room of 12 by 15 with 12 barrels, each two pushes from its mark | undecided after 20 s and 1 GB |
 | 64 by 64 with 120 barrels | undecided after 35 s and 1.3 GB |
 
-Levels 32 and 52 are still undecided at 25 million states, which take a minute and 2 to 3 GB.
+By default, that search counts its memory as it goes, and gives up before it would need 1.5 GB.
+`--max-states` lifts that. Levels 32 and 52 are still undecided at 25 million states, which take a
+minute and 2 to 3 GB.
 
 ## What's proved, checked and tested
 
@@ -225,5 +228,7 @@ every move that the referee does, is only tested.
 - Pausing a search, or running it on one core, changes nothing.
 - Five million states fit in 250 MB, in one level with 11 barrels for the deep search and one with 17
   for the plain one.
+- A par stays within 1.5 GB at the default limit, in 14 levels that fill its memory in different ways.
 
 Run the scripts with `stet test --thorough --scripts`. They take minutes in an unoptimized build.
+That leaves out 13 of those 14 levels, which take `PROGRAM=tmp/cellar slow/par_memory.py` ten minutes.

@@ -41,6 +41,8 @@ pub fn Bound.new<n>(board: Board<n>) -> Bound<n> {
   Bound { live, mark_count, distances: Frozen.of(distances), assignment: Assignment(mark_count) }
 }
 
+pub fn Bound.shared_bytes<n>(self) -> Int { 4 * @distances.size }
+
 // Returns the bound, or none if the barrels can't each get to a different mark.
 pub fn Bound.measure<n>(edit self, barrels: Barrels<n>) -> Int? {
   @assignment.clear()

@@ -29,6 +29,8 @@ pub fn StateTable.new(key_words: Size) -> StateTable {
   StateTable { key_words, records: [], slots: List.filled(initial_slots, empty), size: 0 }
 }
 
+pub fn StateTable.bytes(self) -> Int { 8 * @records.size + 4 * @slots.size }
+
 // Mixes words into a hash. The factor is 2^64 over the golden ratio.
 pub inline fn hash(words: [u64], seed: u64 = 1) -> u64 {
   factor = u64(0x9e37_79b9_7f4a_7c15)

@@ -9,6 +9,8 @@ import /src/state_table { StateId }
 // `before` is the arrival that this one went on from, by its place among those of a push earlier.
 pub data Arrival { state: StateId, keeper: u32, moves: u32, before: u32 }
 
+const arrival_bytes = 16
+
 // The fewest moves that get the keeper to a square, and the index of the arrival that they follow.
 pub data Approach { moves: u32, arrival: u32 }
 
@@ -55,6 +57,15 @@ inline fn Walker.visit(edit self, square: Int, approach: Approach) {
 
 // The square has to be in the reach that was last spread over.
 pub inline fn Walker.approach(self, square: Int) -> Approach { @approaches[square] }
+
+// Returns the most memory that the layers will take while another of this size is added, the dead
+// ends are dropped, and it's sorted.
+pub fn peak_bytes(layers: [List<Arrival>], added: Size) -> Int {
+  // Dropping takes a flag, a place and perhaps a copy for each arrival of the last layer. Sorting
+  // takes a copy of the new one.
+  scratch = max((5 + arrival_bytes) * layers[layers.size - 1].size, arrival_bytes * added)
+  arrival_bytes * (layers.sum(layer => layer.size) + added) + scratch
+}
 
 // Drops the arrivals that don't lead to any of the last layer's, which is nearly all of them. Those
 // that are left stay in order.

@@ -31,6 +31,9 @@ pub inline fn Expander.key<n>(self, offer: Int) -> [u64] {
   @keys[offer * @packing.key_words..(offer + 1) * @packing.key_words]
 }
 
+// Returns the memory of its offers.
+pub fn Expander.bytes<n>(self) -> Int { 12 * @offers.size + 8 * @keys.size }
+
 // Expands each state whose first arrival is in `start..end`. The layer has to be in order of state,
 // and then of moves.
 pub fn Expander.run<n>(

@@ -36,6 +36,11 @@ pub fn Gauge.new<n>(board: Board<n>, cellar: Cellar, start: Position) -> Gauge<n
   :charted(Charted { chart: Frozen.of(chart), spots, placement, outlook })
 }
 
+// Returns the memory that its copies share, if that grows with the level.
+pub fn Gauge.shared_bytes<n>(self) -> Int {
+  if self is :plain(bound) { bound.shared_bytes() } else { 0 }
+}
+
 // Returns false only if the state can't be solved in so many pushes.
 pub fn Gauge.allows<n>(edit self, state: State<n>, pushes: Int) -> Bool {
   match edit self {

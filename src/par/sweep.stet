@@ -17,7 +17,11 @@ import ./gauge { Gauge }
 // How much memory the search may take, if its states aren't limited.
 const default_bytes = 1_500_000_000
 
-// A state takes up to about this much beside its key, most of it for its arrivals.
+// This much of it is left for what isn't counted, such as the chart, and memory that has been freed
+// but not given back.
+const spare_bytes = 150_000_000
+
+// A state usually takes less than this beside its key, most of it for its arrivals.
 const overhead_bytes = 125
 
 // The expanders work side by side on shares of a layer, each of which makes at most about this many
@@ -31,6 +35,9 @@ type Sweep<n> {
   packing: Packing,
   states: StateTable,
   limit: Int,
+
+  // By default, there's also a limit on memory, since a state may have any number of arrivals.
+  max_bytes: Int?,
 
   // The arrivals after each number of pushes, in order of state and then of moves. Of the
   // earlier ones, only those that lead to the latest are kept.
@@ -67,13 +74,18 @@ fn Sweep.new<n>(board: Board<n>, start: State<n>, gauge: Gauge<n>, limit: StateL
     packing,
     states,
     limit: limit else (default_bytes / (8 * packing.key_words + overhead_bytes)),
+    max_bytes: if limit is none {
+      default_bytes - spare_bytes - gauge.shared_bytes()
+    } else {
+      none
+    },
     layers: [[Arrival { state, keeper: u32(start.keeper), moves: 0, before: 0 }]],
     expanders: List.filled(expander_count, Expander.new(board, packing, gauge)),
     share: share_words.ceil_div(packing.key_words * (start.barrels.all().count() + 1)),
   }
 }
 
-// Adds the next layer. Returns false if there's no room for its states.
+// Adds the next layer. Returns false if there's no room for it.
 fn Sweep.advance<n>(edit self, budget: Budget) -> Bool {
   (layer, pushes) = (@layers[@layers.size - 1], u32(@layers.size))
   var next = List<Arrival>()
@@ -100,6 +112,8 @@ fn Sweep.advance<n>(edit self, budget: Budget) -> Bool {
         next.push(Arrival { state, keeper: offer.keeper, moves: offer.moves, before: offer.before })
       }
     }
+
+    if @max_bytes is some(most) and @peak_bytes(next.size) > most { return false }
   }
 
   // Sorting takes room, so the dead ends go first.
@@ -107,6 +121,13 @@ fn Sweep.advance<n>(edit self, budget: Budget) -> Bool {
   arrivals.drop_dead_ends(edit @layers)
   parallel.sort_by(edit @layers[pushes], arrival => (arrival.state, arrival.moves))
   true
+}
+
+// Returns the most memory that it will take to finish a layer of so many arrivals.
+fn Sweep.peak_bytes<n>(self, added: Size) -> Int {
+  @states.bytes()
+    + arrivals.peak_bytes(@layers, added)
+    + @expanders.sum(expander => expander.bytes())
 }
 
 // Returns the state after each push on the way to the last layer's quickest arrival.

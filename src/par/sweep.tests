@@ -31,3 +31,28 @@ test "no two stored states are only a walk apart" (seed: u64) {
     covered.extend(model.after_each_walk(stored))
   }
 }
+
+test "it holds no more than its memory allows, and that changes no par" (seed: u64, room: u16) {
+  drawing = model.solvable_level(seed, 5, 4, 4)
+  (level, whole) = (level_of(drawing), swept(drawing, 1))
+  board = Board<1>(level.cellar)
+  gauge = Gauge.new(board, level.cellar, level.start)
+  max_bytes = Int(room) % 3000
+  var sweep = Sweep { ..Sweep.new(board, board.state(level.start), gauge, none), max_bytes }
+  for pushes in reverse 1..whole.layers.size {
+    if not sweep.advance(Budget { pushes, moves: Int.max_value() }) { return }
+
+    // Here, a state and an arrival each take two words.
+    expect 16 * (sweep.states.size + sweep.layers.sum(layer => layer.size)) <= max_bytes
+  }
+
+  expect sweep.layers == whole.layers
+}
+
+test "a limit of states lifts the one on memory" {
+  level = level_of("#####\n#@$.#\n#####")
+  board = Board<1>(level.cellar)
+  (start, gauge) = (board.state(level.start), Gauge.new(board, level.cellar, level.start))
+  expect Sweep.new(board, start, gauge, none).max_bytes is not none
+  expect Sweep.new(board, start, gauge, 25_000_000).max_bytes is none
+}
