@@ -1,3 +1,4 @@
+import random
 import ./helpers { level_of, long_haul }
 import ./model
 import ./notation
@@ -105,4 +106,46 @@ test "the answer is the model's on the deep search's last spots and cells" (
 test "the deep search finds a solution that's longer than any budget" {
   moves = solution_of(long_haul, each(1, 1_000_000)) else panic("a solvable level wasn't solved")
   expect model.is_solved_by(long_haul, moves) and push_count(moves) == 300
+}
+
+test "barrels that never need to move cost an easy level no states" (seed: u64) {
+  // Each track has a barrel to push right. The rows between them have 18 to 42 barrels on marks.
+  var rng = random.new(seed), rows: List<Text> = ["@"], pushes = 0
+  for _ in 0..3 {
+    (from, to) = (1 + rng.below(7), 8 + rng.below(7))
+    pushes += to - from
+    idle = "{" ".repeat(1 + rng.below(9))}*".pad_end(15, '*')
+    rows.extend(["{"$".pad_start(from + 1).pad_end(to)}.", "", idle, ""])
+  }
+
+  is_turned = rng.chance(0.5)
+  drawing = model.walled(16, 16, (row, column) => {
+    (y, x) = if is_turned { (column, row) } else { (row, column) }
+    rows.get(y)?.get(x) else ' '
+  })
+
+  // That's room for each push of the three barrels, from each state on the way.
+  level = level_of(drawing)
+  analysis = analyze(level.cellar, level.start, Limits { states: 1 + 3 * 4 * pushes })
+  :solved(moves) = analysis.verdict else panic("it's unsolved")
+  expect moves.count(move => move.is_push) == pushes
+}
+
+test "among many barrels on marks, the fewest pushes are still the model's" (
+  seed: u64,
+  is_altered: Bool,
+  is_upright: Bool,
+) {
+  var rng = random.new(seed)
+  var room = model.random_room(edit rng, 5, 4, 3)
+  if is_upright { room = room.replace("o", "$") }
+  var drawing = copy model.winning_line(edit rng, room, 12)[0]
+  if is_altered { drawing = model.with_a_mark_moved(drawing, seed) }
+  crowded = "{drawing}\n{"#*****#\n".repeat(4)}#######"
+  expect solution_of(crowded).map(moves => push_count(moves)) == model.fewest_pushes(drawing)
+}
+
+test "among many barrels on marks, one that's in the way steps aside and comes back" {
+  door = "########\n#@*    #\n## ## ##\n##    ##\n###$####\n###.####\n########"
+  expect solution_of("{door}\n{"#******#\n".repeat(3)}########") == "RddrDurruulL"
 }
