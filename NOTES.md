@@ -43,6 +43,9 @@
   and the keeper only steps onto the square that the barrel left.
 - The count of states, which of several shortest solutions is printed, and which traps are met and
   how often, all depend on how a level is searched. So does whether it fits in `--max-states`.
+- Where more than 16 barrels are on marks, the pushes of those that the bound has no use for take no
+  states until every shorter solution is ruled out. They're still made if the fewest pushes need them.
+  A search does this for 5,000 states at most, so that a hard level doesn't take hours to give up.
 - The default limit is the number of states that the plain search fits in 1 GB. The deep search gets
   the same number, which can take it about 1.5 GB. The paused levels of a batch come on top: about
   0.5 GB for 64 hard levels of 40 barrels, and 3.5 GB for 64 of 400.

@@ -101,6 +101,11 @@ The plain search is A* over pushes (src/search.stet), bounded by the cheapest pa
 with marks. It floods the keeper's floor on bitboards, and packs each state into a few words: one
 holds 8 barrels in a room of 10 by 11.
 
+Where more than 16 barrels are on marks, it puts off pushing those that every cheapest pairing leaves
+where they are, until it has ruled out all shorter solutions. So two barrels with 59 squares to go,
+among 1,740 that needn't move, take 236 states and 5 seconds, and their par takes 150 seconds. That
+helps only while the bound is close: if the 1,740 are on their sides, the level stays undecided.
+
 After a push, it tries to prove that the barrels around the one that moved can never be cleared.
 It tries every line of an easier game, in which a roll may stop anywhere, since some other barrel
 might be there to stop it (src/deadlock.stet). If they all lose, the arrangement is kept as bitmasks.
@@ -212,7 +217,8 @@ every move that the referee does, is only tested.
   on a solution of 300 pushes, and on all of the workbook.
 - No bound or subgame rules out a solution. That's tried on every position of small levels, and along
   known solutions with up to 16 barrels on 256 squares.
-- The searches list every push, leave out none that they need, and store no state twice.
+- The searches list every push, leave out none that they need, and store no state twice. Putting off
+  the pushes of barrels on marks changes no count of pushes, on small random levels with 20 more.
 - The push that `review` blames is the first fatal one, and playing on after a plain loss changes
   neither the answer nor, by much, the time. Nor does it after a loss that takes a brief search to
   find. Its mended line and the way into each trap are legal.

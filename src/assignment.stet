@@ -3,6 +3,7 @@
 // The costs are in one long table, and a row is named by the offset of its first cost there. Each
 // row and column has a price. No cost is below the sum of its row's and its column's, and a chosen
 // pair's cost equals that sum, which is what makes the pairing the cheapest.
+import graph { Graph }
 
 const nobody = -1
 
@@ -56,6 +57,27 @@ pub fn Assignment.add_row(edit self, costs: [u32], row: Int) {
 pub fn Assignment.total_if_replaced(edit self, costs: [u32], old_row: Int, new_row: Int) -> Int {
   freed = find_path(edit @columns, costs, new_row, old_row)
   @total - @columns[freed].row_price + @columns[freed].distance
+}
+
+// Returns the rows that cost nothing, and have the same column in every cheapest pairing. Every
+// column has to be taken.
+pub fn Assignment.fixed_free_rows(self, costs: [u32]) -> List<Int> {
+  // Another pairing is as cheap only if it passes columns around a cycle, each at the sum of
+  // prices.
+  trades = Graph.filled_by(@columns.size, (edit edges, from) => {
+    (row, row_price) = (@columns[from].row, @columns[from].row_price)
+    for to, column in @columns {
+      if to != from and costs[row + to] == row_price + column.price { edges.add(to) }
+    }
+  })
+
+  groups = trades.strongly_connected_components()
+  var rows = List<Int>()
+  for i, column in @columns {
+    if costs[column.row + i] == 0 and not trades.is_on_cycle(groups, i) { rows.push(column.row) }
+  }
+
+  rows
 }
 
 // Runs Dijkstra's algorithm from a new row to the nearest column that `target` holds, and returns

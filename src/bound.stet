@@ -56,6 +56,14 @@ pub fn Bound.measure_after<n>(edit self, push: Push) -> Int? {
   if_reachable(@assignment.total_if_replaced(@distances, old_row, new_row))
 }
 
+// Returns those of the barrels that were last measured which every cheapest pairing leaves on their
+// marks. No push of one of them lowers the bound.
+pub fn Bound.idle_barrels<n>(self) -> Squares<n> {
+  var idle = Squares<n>()
+  for start in @assignment.fixed_free_rows(@distances) { idle.add(start / @mark_count / 2) }
+  idle
+}
+
 fn if_reachable(total: Int) -> Int? {
   if total < unreachable { total } else { none }
 }

@@ -31,3 +31,19 @@ test "a push lowers the bound by at most one, and the quick measure agrees" (see
     if after is some(pushes) { expect pushes >= before - 1 and bound.live.has(push.to) }
   })
 }
+
+test "no push of an idle barrel lowers the bound, and if none rolls, each raises it" (seed: u64) {
+  drawing = model.solvable_level(seed, 7, 7, 9)
+  level = level_of(each(drawing, drawing.replace("o", "$").replace("O", "*")))
+  board = Board<1>(level.cellar)
+  state = board.state(level.start)
+  var bound = Bound.new(board)
+  before = bound.measure(state.barrels) else panic("a solvable level has no bound")
+  idle = bound.idle_barrels()
+  expect state.barrels.within(board.marks).all().has_all(idle)
+  board.each_push(state.barrels, board.reach(state), push => {
+    if idle.has(push.from) and bound.measure_after(push) is some(after) {
+      expect after >= before + Int(state.barrels.lying.is_empty())
+    }
+  })
+}

@@ -4,10 +4,16 @@
 // comes out first, and among equals, the state that's nearest to being solved.
 import ./state_table { StateId }
 
-pub data Entry { id: StateId, pushes: Int, remaining: Int }
+// What an entry is for. The search may put off the pushes of a state's idle barrels until a
+// revisit, and the states that those lead to are long shots. Entries that tie come out in this
+// order.
+pub type Errand = usual | long_shot | revisit
+
+pub data Entry { id: StateId, pushes: Int, remaining: Int, errand: Errand = :usual }
 
 pub type Frontier {
-  // layers[i][r] holds the states whose estimate is `estimate + i`, and that have r remaining.
+  // layers[i] holds the states whose estimate is `estimate + i`, by what remains and then by
+  // errand.
   layers: Deque<List<List<StateId>>>,
   estimate: Int,
 
@@ -23,16 +29,18 @@ pub fn Frontier.add(edit self, entry: Entry) {
   at = entry.pushes + entry.remaining - @estimate
   while @layers.size <= at { @layers.push_back([]) }
   edit layer = @layers[at]
-  while layer.size <= entry.remaining { layer.push([]) }
-  layer[entry.remaining].push(entry.id)
-  if at == 0 { @nearest = min(@nearest, entry.remaining) }
+  bucket = entry.remaining * Errand.all.size + Int(entry.errand)
+  while layer.size <= bucket { layer.push([]) }
+  layer[bucket].push(entry.id)
+  if at == 0 { @nearest = min(@nearest, bucket) }
 }
 
 pub fn Frontier.pop(edit self) -> Entry? {
   while @layers.size > 0 {
     while @nearest < @layers[0].size {
       if @layers[0][@nearest].pop() is some(id) {
-        return Entry { id, pushes: @estimate - @nearest, remaining: @nearest }
+        (remaining, errand) = (@nearest / Errand.all.size, Errand.all[@nearest % Errand.all.size])
+        return Entry { id, pushes: @estimate - remaining, remaining, errand }
       }
 
       @nearest += 1
@@ -46,13 +54,20 @@ pub fn Frontier.pop(edit self) -> Entry? {
   none
 }
 
-test "entries come out by estimate, and then by what remains" (costs: List<(u8, u8)>) {
-  var frontier = Frontier(), popped = List<(u8, u8)>()
-  for id, (pushes, remaining) in costs { frontier.add(Entry { id: u32(id), pushes, remaining }) }
+test "entries come out by estimate, by what remains, and then by errand" (
+  costs: List<(u8, u8, Errand)>,
+) {
+  var frontier = Frontier(), popped = List<(u8, u8, Errand)>()
+  for id, (pushes, remaining, errand) in costs {
+    frontier.add(Entry { id: u32(id), pushes, remaining, errand })
+  }
+
   while frontier.pop() is some(entry) {
-    expect costs[entry.id] == (u8(entry.pushes), u8(entry.remaining))
+    expect costs[entry.id] == (u8(entry.pushes), u8(entry.remaining), entry.errand)
     popped.push(costs[entry.id])
   }
 
-  expect popped == costs.sorted_by(((pushes, remaining)) => (Int(pushes) + remaining, remaining))
+  expect popped == costs.sorted_by(
+    ((pushes, remaining, errand)) => (Int(pushes) + remaining, remaining, Int(errand))
+  )
 }

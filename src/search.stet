@@ -1,8 +1,12 @@
 // An A* search over pushes. Its bound falls by at most one with each push, so the first solved
 // state to come out of the frontier has been reached by the fewest.
+//
+// A barrel is idle if it's on a mark, and the bound has no use for moving it. Pushing one raises
+// the estimate, so where there are many, those pushes aren't stored until the search has got that
+// far.
 import ./board { Board, Push, State }
 import ./bound { Bound }
-import ./frontier { Entry, Frontier }
+import ./frontier { Entry, Errand, Frontier }
 import ./packing { Packing }
 import ./pattern_book { PatternBook }
 import ./rules { Kind }
@@ -22,6 +26,13 @@ pub data Sighting { count: Int, pushes: Int, before: StateId, push: Push }
 // A state takes about this much beside its key: its route, its slots and its place in the frontier.
 const overhead_bytes = 24
 
+// With no more barrels than this on marks, it costs little to store all of their pushes at once.
+const few_barrels = 16
+
+// A search that puts off pushes in this many states stops doing so. The level isn't an easy one,
+// and it could otherwise take hours to reach its limit.
+const patience = 5000
+
 const start_id: StateId = 0
 
 pub type Search<n> {
@@ -36,6 +47,7 @@ pub type Search<n> {
   packing: Packing,
   states: StateTable,
   frontier: Frontier,
+  patience_left: Int = patience,
 
   // The pushes from the state that's being expanded, and the keys of the states that they lead to.
   pushes: List<Push> = [],
@@ -133,10 +145,17 @@ fn Search.state<n>(self, id: StateId) -> State<n> { @packing.unpack<n>(@states.k
 // Adds the states that are one push further on. Returns false if there's no room for them.
 fn Search.expand<n>(edit self, entry: Entry, limit: StateLimit) -> Bool {
   state = @state(entry.id)
-  @list_pushes(entry, state)
+  found_idle = @find_idle(entry, state)
+  idle = found_idle else Squares<n>()
+  if @list_pushes(entry, state, idle) and entry.errand is not :revisit {
+    // If no barrel rolls, each push changes the bound by an odd number.
+    rise = if state.barrels.lying.is_empty() { 2 } else { 1 }
+    @frontier.add(Entry { ..entry, remaining: entry.remaining + rise, errand: :revisit })
+  }
 
+  errand: Errand = if entry.errand is :revisit { :long_shot } else { :usual }
   route = Route { parent: entry.id, pushes: u32(entry.pushes + 1) }
-  var is_measured = false
+  var is_measured = found_idle is not none
   for i in 0..@pushes.size {
     key = @keys[i * @packing.key_words..(i + 1) * @packing.key_words]
     known = @states.find(key)
@@ -160,21 +179,41 @@ fn Search.expand<n>(edit self, entry: Entry, limit: StateLimit) -> Bool {
       return false
     }
 
-    @frontier.add(Entry { id: known else @states.add(key, route), pushes: route.pushes, remaining })
+    id = known else @states.add(key, route)
+    @frontier.add(Entry { id, pushes: route.pushes, remaining, errand })
   }
 
   true
 }
 
-// Fills in `pushes` and `keys`. Packing them all before any is looked up lets their cache misses
+// Measures the state and returns its idle barrels, unless all of its pushes are to be made at once.
+fn Search.find_idle<n>(edit self, entry: Entry, state: State<n>) -> Squares<n>? {
+  if entry.errand is not :revisit {
+    if @patience_left == 0 { return none }
+    if state.barrels.within(@board.marks).all().count() <= few_barrels { return none }
+    @patience_left -= 1
+  }
+
+  _ = @bound.measure(state.barrels)
+  @bound.idle_barrels()
+}
+
+// Fills in `pushes` and `keys`, for the idle barrels on a revisit, and otherwise for the rest.
+// Returns whether it left any out. Packing them all before any is looked up lets their cache misses
 // overlap.
-fn Search.list_pushes<n>(edit self, entry: Entry, state: State<n>) {
+fn Search.list_pushes<n>(edit self, entry: Entry, state: State<n>, idle: Squares<n>) -> Bool {
   @pushes.clear()
   @keys.clear()
   reach = @board.reach(state)
   chokepoints = reach.chokepoints(@board.layout.stride)
+  var has_others = false
   @board.each_push(state.barrels, reach, push => {
     if not @bound.live.has(push.to) { return }
+    if idle.has(push.from) != (entry.errand is :revisit) {
+      has_others = true
+      return
+    }
+
     next = state.after(push)
     if @book.find(next, push.to) is some(pattern) {
       record_sighting(edit @sightings, pattern, entry, push)
@@ -185,6 +224,8 @@ fn Search.list_pushes<n>(edit self, entry: Entry, state: State<n>) {
     @packing.pack(@board.normalize_after(next, reach, chokepoints), edit @keys)
     @states.prefetch(@keys.last_items(@packing.key_words))
   })
+
+  has_others
 }
 
 fn record_sighting(edit sightings: List<Sighting>, pattern: Int, entry: Entry, push: Push) {

@@ -91,3 +91,11 @@ test "a shorter route to a stored state replaces a longer one" (seed: u64) {
     })
   }
 }
+
+test "whenever it stops putting off pushes, it needs as few as the model" (seed: u64, left: u8) {
+  drawing = model.with_a_mark_moved(model.solvable_level(seed, 5, 4, 3), seed)
+  crowded = search_of("{drawing}\n{"#*****#\n".repeat(4)}#######")
+  var search = Search { ..crowded, patience_left: Int(left) % 8 }
+  pushes = if search.run(1_000_000) is :found(id) { search.path_to(id).size - 1 } else { none }
+  expect pushes == model.fewest_pushes(drawing)
+}

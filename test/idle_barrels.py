@@ -27,3 +27,7 @@ by_hand = "R" * 59 + "l" * 59 + "d" + "R" * 59
 assert run(two_tracks, "review", by_hand) == [
     "After these moves:", "Solved already: every barrel is on a mark."]
 check_solved(two_tracks, 118)
+
+# Three barrels start on marks in the tracks, and have to be passed on. That takes no more pushes.
+blocked = ["@$" + "*".center(58) + ".", " $" + "*".center(29) * 2 + "."]
+check_solved(hall(*blocked), 118)
