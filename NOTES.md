@@ -1,16 +1,7 @@
 # Notes
 
 ## Open questions about the spec
-- May a par spend extra pushes to save moves? The ticket for `--par` says "as short as it can be
-  made", and its cases fit either answer. But rule 2 and SPEC.md promise the fewest pushes, and the
-  ticket doesn't lift that. So a par has the fewest pushes, and the fewest moves that those allow.
-  This level's is `rrddlUluR` (2 pushes and 9 moves), though `dRdrUluR` takes 3 and 8:
-
-      ######
-      #@  .#
-      # o ##
-      ##  ##
-      ######
+None.
 
 ## Rules that must always hold
 1. Every solution that's printed can be played move by move, walking included, and ends with every
@@ -29,7 +20,8 @@
 9. Whatever the limit of states, `choices` reports a dead square as one, a position with a count to
    go has a best push, unless it's solved, and a block's first line agrees with the verdict of the
    push that led to it, unless that was undecided.
-10. A par never has more moves than the solution that's printed without `--par`.
+10. A par has the fewest pushes, and then the fewest moves. So it never has more moves than the
+    solution that's printed without `--par`.
 11. The counts of pushes and moves in a par are those of the letters under it.
 12. Playing on never hides a loss that `review` finds within 1,000 states, or within `--max-states`
     if that's lower. Nor does it from `choices` without `--along`.

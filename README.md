@@ -13,7 +13,9 @@ in the fewest pushes, and shows their designer where they become hopeless.
 
 - **solve** prints each level's solution, or why it has none. `--steps` draws every push. `--par`
   prints one that also wastes no moves: of all those with the fewest pushes, it has the fewest
-  letters. If that search reaches its limit, you get the usual solution and "Par undecided".
+  letters. If that search reaches its limit, you get the usual solution and "Par undecided". Five
+  barrels far from their marks in an open room can be enough for that. A par keeps the fewest pushes,
+  so a player who spends more pushes may use fewer moves.
 
 ```
 Level 3: The vault
@@ -80,9 +82,9 @@ Moves are `l u r d` to walk, and `L U R D` to push. Under "to blame", `~` is flo
 is shut out of.
 
 A search gives up at about 1 GB (up to about 1.5 GB in the deep search, or for a par), or at
-`--max-states N`. The exit code is 0 if all is solved, 1 for hopeless, 2 for bad input or lost
-output, and 3 if a level or its par is undecided. For `choices`, it's 3 if anything printed is
-undecided, else 1 if the last position is hopeless.
+`--max-states N`. There's no limit of time. The exit code is 0 if all is solved, 1 for hopeless, 2
+for bad input or lost output, and 3 if a level or its par is undecided. For `choices`, it's 3 if
+anything printed is undecided, else 1 if the last position is hopeless.
 
 ## Levels
 
