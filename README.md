@@ -107,6 +107,7 @@ Where more than 16 barrels are on marks, it puts off pushing those that every ch
 where they are, until it has ruled out all shorter solutions. So two barrels with 59 squares to go,
 among 1,740 that needn't move, take 236 states and 5 seconds, and their par takes 150 seconds. That
 helps only while the bound is close: if the 1,740 are on their sides, the level stays undecided.
+Such a search may take a few minutes to give up.
 
 After a push, it tries to prove that the barrels around the one that moved can never be cleared.
 It tries every line of an easier game, in which a roll may stop anywhere, since some other barrel
@@ -177,9 +178,9 @@ really is so, are only tested.
   legal in turn and every barrel ends on a mark.
 - **The letters** under "Solved in" or "Par is" are the moves that were found.
 - **A par's counts** are those of its letters: a push for each capital, and a move for each letter.
-- **A line of play isn't left undecided** if a search of 1,000 states, or of `--max-states` if that's
-  lower, finds it lost at the start or after any push but its last. The line's own search covers the
-  last. That, and which push `review` then blames, are only tested.
+- **The search of a line of play doesn't end undecided** if one of 1,000 states, or of `--max-states`
+  if that's lower, finds the line lost at its start or after any push but its last. That it finds a
+  loss after the last, and what `review` and `choices` do with its answer, are only tested.
 - **`choices` finds every push** that the keeper can walk to and make, each once, unless the position
   is solved or has been judged hopeless. Each push's moves are legal, and leave the barrel where the
   referee says. The order of the pushes and their verdicts are only tested.

@@ -20,13 +20,14 @@ def grid(across, down, right, below, gap=1, idle=0):
             rows[y][x], rows[y + below][x + right] = "$", "."
 
     rows += ["#" * width] + ["*" * width] * idle if idle else []
-    return "\n".join(["#" * (width + 2)] + [f"#{''.join(row)}#" for row in rows] + ["#" * (width + 2)])
+    edge = "#" * (width + 2)
+    return "\n".join([edge] + [f"#{''.join(row)}#" for row in rows] + [edge])
 
 
 SHAPES = [
-    (4, 3, 1, 1), (4, 4, 1, 1), (7, 2, 1, 1), (5, 2, 2, 1), (4, 2, 2, 2), (3, 2, 4, 4), (6, 3, 1, 1),
-    (23, 1, 0, 1, 0), (24, 1, 0, 1, 0), (26, 1, 0, 1, 0), (30, 1, 0, 1, 0), (60, 1, 0, 1, 0),
-    (60, 5, 0, 1, 0), (26, 1, 0, 1, 0, 1),
+    (4, 3, 1, 1), (4, 4, 1, 1), (7, 2, 1, 1), (5, 2, 2, 1), (4, 2, 2, 2), (3, 2, 4, 4),
+    (6, 3, 1, 1), (23, 1, 0, 1, 0), (24, 1, 0, 1, 0), (26, 1, 0, 1, 0), (30, 1, 0, 1, 0),
+    (60, 1, 0, 1, 0), (60, 5, 0, 1, 0), (26, 1, 0, 1, 0, 1),
 ]
 
 over = []
