@@ -25,6 +25,10 @@ test "bad input is refused before any level is solved" with scenarios {
     expect run_command("solve two -l 3") == refusal("the file has no level 3")
     expect run_command("solve -", input: "{corridor}\n#@#")
       == refusal("line 6, column 2: the floor isn't walled in")
+    expect run_command(
+      "solve -",
+      input: "; One push\n#####\n#@$.#\n#####\n\n#####\n#@$.#\n#$@.#\n#####\n",
+    ) == refusal("line 8, column 3: the level has a second keeper")
     expect run_command("solve one --max-states 0").exit_code == 2
   })
 }

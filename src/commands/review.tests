@@ -1,6 +1,6 @@
 import server/scenarios { CommandResult, run_command }
 import /src/main { refusal, with_tool }
-import ./samples { hidden_deadlock, losing_start, two_rooms, whole_game }
+import ./samples { first_roll, hidden_deadlock, losing_start, two_rooms, whole_game }
 
 test "review names the fatal push, and a way to avoid it" with scenarios {
   level = "#######\n#@$ . #\n#######"
@@ -92,5 +92,40 @@ test "review refuses moves that can't be played" with scenarios {
       == refusal("'x' isn't a move: write l, u, r or d, and a capital to push")
     expect run_command("review two r")
       == refusal("the file has several levels, so choose one with --level")
+  })
+}
+
+test "review mends a line that went on after its fatal push" with scenarios {
+  expected = """
+    Level 1: First roll
+    The level is lost at push 2 (move 6).
+    Hopeless: this arrangement can never be cleared.
+
+    position   to blame
+    #######    #######
+    #    .#    #    .#
+    # @  o#    #    o#
+    #   $.#    #   $~#
+    #######    #######
+
+    This keeps the pushes before it, and solves the level:
+    rRRllUluR
+    """
+  with_tool(() => {
+    expect run_command("review - rRlluRdrR", input: "; First roll\n{first_roll}\n")
+      == CommandResult { exit_code: 1, stdout: "{expected}\n" }
+  })
+}
+
+test "review ignores spaces in the moves" with scenarios {
+  expected = """
+    Level 1: First roll
+    After these moves:
+    Solved in 3 pushes and 9 moves (6 states):
+    rrRllUluR
+    """
+  with_tool(() => {
+    expect run_command("review - 'r R l l'", input: "; First roll\n{first_roll}\n")
+      == CommandResult { stdout: "{expected}\n" }
   })
 }
