@@ -19,6 +19,9 @@ pub type Bound<n> {
 
   // The pushes to each mark, in a row for each square and kind. Copies of a bound share them.
   distances: Frozen<List<u32>>,
+
+  // The barrels that were last measured, and their cheapest pairing.
+  measured: Barrels<n>? = none,
   assignment: Assignment,
 }
 
@@ -43,11 +46,17 @@ pub fn Bound.new<n>(board: Board<n>) -> Bound<n> {
 
 pub fn Bound.shared_bytes<n>(self) -> Int { 4 * @distances.size }
 
-// Returns the bound, or none if the barrels can't each get to a different mark.
-pub fn Bound.measure<n>(edit self, barrels: Barrels<n>) -> Int? {
+// Returns the bound, or none if the barrels can't each get to a different mark. It's quick to
+// measure the same barrels again.
+pub inline fn Bound.measure<n>(edit self, barrels: Barrels<n>) -> Int? {
+  if @measured != barrels { @pair_up(barrels) }
+  if_reachable(@assignment.total)
+}
+
+fn Bound.pair_up<n>(edit self, barrels: Barrels<n>) {
   @assignment.clear()
   barrels.each((square, kind) => @assignment.add_row(@distances, @row(square, kind)))
-  if_reachable(@assignment.total)
+  @measured = barrels
 }
 
 // Returns the bound after a push from the barrels that were last measured, and is much quicker.
@@ -56,9 +65,10 @@ pub fn Bound.measure_after<n>(edit self, push: Push) -> Int? {
   if_reachable(@assignment.total_if_replaced(@distances, old_row, new_row))
 }
 
-// Returns those of the barrels that were last measured which every cheapest pairing leaves on their
-// marks. No push of one of them lowers the bound.
-pub fn Bound.idle_barrels<n>(self) -> Squares<n> {
+// Returns the barrels that every cheapest pairing leaves on their marks. No push of one of them
+// lowers the bound.
+pub fn Bound.idle_barrels<n>(edit self, barrels: Barrels<n>) -> Squares<n> {
+  _ = @measure(barrels)
   var idle = Squares<n>()
   for start in @assignment.fixed_free_rows(@distances) { idle.add(start / @mark_count / 2) }
   idle

@@ -1,3 +1,4 @@
+import random
 import ./helpers { level_of }
 import ./model
 
@@ -32,6 +33,23 @@ test "a push lowers the bound by at most one, and the quick measure agrees" (see
   })
 }
 
+test "what was measured earlier changes no answer" (seed: u64, order: List<u8>) {
+  var rng = random.new(seed)
+  start = model.random_room(edit rng, 7, 7, 6)
+  line = model.winning_line(edit rng, start, 3)
+  board = Board<1>(level_of(line[0]).cellar)
+  var used = Bound.new(board)
+  for at in order {
+    state = board.state(level_of(line[Int(at) % line.size]).start)
+    var fresh = Bound.new(board)
+    expect used.measure(state.barrels) == fresh.measure(state.barrels)
+    expect used.idle_barrels(state.barrels) == fresh.idle_barrels(state.barrels)
+    board.each_push(state.barrels, board.reach(state), push => {
+      expect used.measure_after(push) == fresh.measure_after(push)
+    })
+  }
+}
+
 test "no push of an idle barrel lowers the bound, and if none rolls, each raises it" (seed: u64) {
   drawing = model.solvable_level(seed, 7, 7, 9)
   level = level_of(each(drawing, drawing.replace("o", "$").replace("O", "*")))
@@ -39,7 +57,7 @@ test "no push of an idle barrel lowers the bound, and if none rolls, each raises
   state = board.state(level.start)
   var bound = Bound.new(board)
   before = bound.measure(state.barrels) else panic("a solvable level has no bound")
-  idle = bound.idle_barrels()
+  idle = bound.idle_barrels(state.barrels)
   expect state.barrels.within(board.marks).all().has_all(idle)
   board.each_push(state.barrels, board.reach(state), push => {
     if idle.has(push.from) and bound.measure_after(push) is some(after) {

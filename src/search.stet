@@ -145,27 +145,81 @@ fn Search.state<n>(self, id: StateId) -> State<n> { @packing.unpack<n>(@states.k
 // Adds the states that are one push further on. Returns false if there's no room for them.
 fn Search.expand<n>(edit self, entry: Entry, limit: StateLimit) -> Bool {
   state = @state(entry.id)
-  found_idle = @find_idle(entry, state)
-  idle = found_idle else Squares<n>()
-  if @list_pushes(entry, state, idle) and entry.errand is not :revisit {
-    // If no barrel rolls, each push changes the bound by an odd number.
-    rise = if state.barrels.lying.is_empty() { 2 } else { 1 }
-    @frontier.add(Entry { ..entry, remaining: entry.remaining + rise, errand: :revisit })
+  if entry.errand is :revisit {
+    idle = @bound.idle_barrels(state.barrels)
+    _ = @list_pushes(entry, state, idle)
+    return @store_pushes(entry, state, :long_shot, limit)
   }
 
-  errand: Errand = if entry.errand is :revisit { :long_shot } else { :usual }
+  busy = state.barrels.all().without(@barrels_to_put_off(state))
+  has_others = @list_pushes(entry, state, busy)
+  if has_others { @frontier.add(revisit_of(entry, state)) }
+  @store_pushes(entry, state, :usual, limit)
+}
+
+// Returns the idle barrels, or no barrels if it isn't worth finding them.
+fn Search.barrels_to_put_off<n>(edit self, state: State<n>) -> Squares<n> {
+  if @patience_left == 0 or state.barrels.within(@board.marks).all().count() <= few_barrels {
+    return Squares<n>()
+  }
+
+  @patience_left -= 1
+  @bound.idle_barrels(state.barrels)
+}
+
+// Returns an entry for the same state, at the lowest estimate that an idle barrel's push can have.
+fn revisit_of<n>(entry: Entry, state: State<n>) -> Entry {
+  // If no barrel rolls, each push changes the bound by an odd number.
+  rise = if state.barrels.lying.is_empty() { 2 } else { 1 }
+  Entry { ..entry, remaining: entry.remaining + rise, errand: :revisit }
+}
+
+// Fills in `pushes` and `keys` for the chosen barrels, and returns whether another could be pushed
+// too. Packing them all before any is looked up lets their cache misses overlap.
+fn Search.list_pushes<n>(edit self, entry: Entry, state: State<n>, chosen: Squares<n>) -> Bool {
+  @pushes.clear()
+  @keys.clear()
+  reach = @board.reach(state)
+  chokepoints = reach.chokepoints(@board.layout.stride)
+  var has_others = false
+  @board.each_push(state.barrels, reach, push => {
+    if not @bound.live.has(push.to) { return }
+    if not chosen.has(push.from) {
+      has_others = true
+      return
+    }
+
+    next = state.after(push)
+    if @book.find(next, push.to) is some(pattern) {
+      record_sighting(edit @sightings, pattern, entry, push)
+      return
+    }
+
+    @pushes.push(push)
+    @packing.pack(@board.normalize_after(next, reach, chokepoints), edit @keys)
+    @states.prefetch(@keys.last_items(@packing.key_words))
+  })
+
+  has_others
+}
+
+// Stores the states that the listed pushes lead to, and gives each an entry with this errand.
+// Returns false if there's no room for them.
+fn Search.store_pushes<n>(
+  edit self,
+  entry: Entry,
+  state: State<n>,
+  errand: Errand,
+  limit: StateLimit,
+) -> Bool {
   route = Route { parent: entry.id, pushes: u32(entry.pushes + 1) }
-  var is_measured = found_idle is not none
   for i in 0..@pushes.size {
     key = @keys[i * @packing.key_words..(i + 1) * @packing.key_words]
     known = @states.find(key)
     if known is some(id) and @states.route(id).pushes <= route.pushes { continue }
 
-    if not is_measured {
-      _ = @bound.measure(state.barrels)
-      is_measured = true
-    }
-
+    // This is measured here so that a state with nothing new to store never pays for it.
+    _ = @bound.measure(state.barrels)
     push = @pushes[i]
     remaining = @bound.measure_after(push) else continue
     if @book.learn(state.after(push), push.to) is some(pattern) {
@@ -184,48 +238,6 @@ fn Search.expand<n>(edit self, entry: Entry, limit: StateLimit) -> Bool {
   }
 
   true
-}
-
-// Measures the state and returns its idle barrels, unless all of its pushes are to be made at once.
-fn Search.find_idle<n>(edit self, entry: Entry, state: State<n>) -> Squares<n>? {
-  if entry.errand is not :revisit {
-    if @patience_left == 0 { return none }
-    if state.barrels.within(@board.marks).all().count() <= few_barrels { return none }
-    @patience_left -= 1
-  }
-
-  _ = @bound.measure(state.barrels)
-  @bound.idle_barrels()
-}
-
-// Fills in `pushes` and `keys`, for the idle barrels on a revisit, and otherwise for the rest.
-// Returns whether it left any out. Packing them all before any is looked up lets their cache misses
-// overlap.
-fn Search.list_pushes<n>(edit self, entry: Entry, state: State<n>, idle: Squares<n>) -> Bool {
-  @pushes.clear()
-  @keys.clear()
-  reach = @board.reach(state)
-  chokepoints = reach.chokepoints(@board.layout.stride)
-  var has_others = false
-  @board.each_push(state.barrels, reach, push => {
-    if not @bound.live.has(push.to) { return }
-    if idle.has(push.from) != (entry.errand is :revisit) {
-      has_others = true
-      return
-    }
-
-    next = state.after(push)
-    if @book.find(next, push.to) is some(pattern) {
-      record_sighting(edit @sightings, pattern, entry, push)
-      return
-    }
-
-    @pushes.push(push)
-    @packing.pack(@board.normalize_after(next, reach, chokepoints), edit @keys)
-    @states.prefetch(@keys.last_items(@packing.key_words))
-  })
-
-  has_others
 }
 
 fn record_sighting(edit sightings: List<Sighting>, pattern: Int, entry: Entry, push: Push) {
