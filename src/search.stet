@@ -10,6 +10,7 @@ import ./frontier { Entry, Errand, Frontier }
 import ./packing { Packing }
 import ./pattern_book { PatternBook }
 import ./rules { Kind }
+import ./sightings { Sightings }
 import ./squares { Squares }
 import ./state_table { Route, StateId, StateTable }
 
@@ -19,9 +20,6 @@ pub type Ending = found(StateId) | exhausted | over_limit
 
 // Why a state is hopeless, when that shows without a search.
 pub type Obstacle = stranded(square: Int, kind: Kind) | deadlocked(pattern: Int) | unpairable
-
-// How often a push ran into a pattern, and the soonest that one did: after `pushes`, from `before`.
-pub data Sighting { count: Int, pushes: Int, before: StateId, push: Push }
 
 // A state takes about this much beside its key: its route, its slots and its place in the frontier.
 const overhead_bytes = 24
@@ -40,9 +38,7 @@ pub type Search<n> {
   pub readonly bound: Bound<n>,
   pub readonly book: PatternBook<n>,
   pub readonly obstacle: Obstacle?,
-
-  // There's one for each pattern that `run` has learned.
-  pub readonly sightings: List<Sighting> = [],
+  pub sightings: Sightings = Sightings(),
 
   packing: Packing,
   states: StateTable,
@@ -191,7 +187,7 @@ fn Search.list_pushes<n>(edit self, entry: Entry, state: State<n>, chosen: Squar
 
     next = state.after(push)
     if @book.find(next, push.to) is some(pattern) {
-      record_sighting(edit @sightings, pattern, entry, push)
+      @sightings.record(pattern, entry.pushes, :plain(entry.id, push))
       return
     }
 
@@ -223,7 +219,7 @@ fn Search.store_pushes<n>(
     push = @pushes[i]
     remaining = @bound.measure_after(push) else continue
     if @book.learn(state.after(push), push.to) is some(pattern) {
-      record_sighting(edit @sightings, pattern, entry, push)
+      @sightings.record(pattern, entry.pushes, :plain(entry.id, push))
       continue
     }
 
@@ -238,12 +234,4 @@ fn Search.store_pushes<n>(
   }
 
   true
-}
-
-fn record_sighting(edit sightings: List<Sighting>, pattern: Int, entry: Entry, push: Push) {
-  latest = Sighting { count: 0, pushes: entry.pushes, before: entry.id, push }
-  if pattern == sightings.size { sightings.push(latest) }
-  edit sighting = sightings[pattern]
-  if latest.pushes < sighting.pushes { sighting = Sighting { ..latest, count: sighting.count } }
-  sighting.count += 1
 }

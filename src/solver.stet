@@ -2,12 +2,12 @@
 import ./board { Board, Layout, State }
 import ./deadlock { Pattern }
 import ./deep/deep_search { DeepSearch }
-import ./deep/expander { Encounter }
 import ./deep/placement { Placement }
 import ./deep/plan { Plan }
-import ./deep/scout { Scout }
+import ./deep/scout
 import ./rules { Cellar, Kind, Move, Point, Position }
-import ./search { Obstacle, Search, Sighting, StateLimit }
+import ./search { Obstacle, Search, StateLimit }
+import ./sightings { Sighting, Way }
 import ./walking
 
 // How much memory the states may take, if their number isn't limited.
@@ -128,7 +128,7 @@ pub fn finish(take job: Job, cellar: Cellar, start: Position) -> Analysis {
 }
 
 // The plain search goes first, and keeps the patterns even after the deep one has taken over.
-pub type Inquiry<n> { plain: Search<n>, scout: Scout? = none, limit: StateLimit, traps: Size }
+pub type Inquiry<n> { plain: Search<n>, deep: DeepSearch? = none, limit: StateLimit, traps: Size }
 
 fn begin_on<n>(
   board: Board<n>,
@@ -143,7 +143,7 @@ fn begin_on<n>(
   var verdict = inquiry.run(cellar, start, limits.handover)
   if verdict is none and Plan.of(cellar) is some(plan) {
     match DeepSearch.of(plan, Placement.of(plan, start), limit) {
-      some(deep) => inquiry.scout = Scout(deep)
+      some(deep) => inquiry.deep = deep
       none => verdict = :hopeless(:exhausted)
     }
   }
@@ -165,9 +165,9 @@ fn resume<n>(
 
 // Returns none if it has paused, which it does once it has more than `pause` states.
 fn Inquiry.run<n>(edit self, cellar: Cellar, start: Position, pause: Int) -> Verdict? {
-  path = if edit @scout is some(scout) {
-    match try scout.explore(edit @plain, pause) {
-      :found(link) => scout.deep.path_to(link)
+  path = if edit @deep is some(deep) {
+    match try scout.explore(edit deep, edit @plain, pause) {
+      :found(link) => deep.path_to(link)
       :exhausted => return :hopeless(:exhausted)
       :over_limit => return :undecided
     }
@@ -182,59 +182,41 @@ fn Inquiry.run<n>(edit self, cellar: Cellar, start: Position, pause: Int) -> Ver
   :solved(walking.moves_through(cellar, start, path))
 }
 
-// How often the searches ran into a pattern, and the fewest pushes before one did. If the deep
-// search was the sooner, this has its encounter.
-type Tally { number: Int, count: Int = 0, pushes: Int = Int.max_value(), deep: Encounter? = none }
-
-fn Inquiry.tally<n>(self, number: Int) -> Tally {
-  var tally = Tally { number }
-  if @plain.sightings.get(number) is some(sighting) {
-    (tally.count, tally.pushes) = (sighting.count, sighting.pushes)
-  }
-
-  if @scout is some(scout) and scout.sightings.get(number) is some(sighting) {
-    tally.count += sighting.count
-    if sighting.soonest is some(soonest) and soonest.pushes < tally.pushes {
-      (tally.pushes, tally.deep) = (soonest.pushes, soonest)
-    }
-  }
-
-  tally
-}
-
 fn Inquiry.analysis<n>(self, cellar: Cellar, start: Position, take verdict: Verdict) -> Analysis {
-  var tallies = List.filled_by(@plain.book.patterns.size, number => @tally(number))
-  tallies.retain(tally => tally.count > 0)
-  tallies.sort_by(tally => (tally.pushes, -tally.count))
+  met = @plain.sightings.soonest_first()
   Analysis {
     verdict,
-    state_count: @scout?.deep.state_count() else @plain.state_count(),
+    state_count: @deep?.state_count() else @plain.state_count(),
     dead_squares: @plain.board.points(@plain.board.floor.without(@plain.bound.live)),
     work: @plain.work(),
-    trap_count: tallies.size,
-    traps: tallies.first_items(@traps).map(tally => @trap(cellar, start, tally)),
+    trap_count: met.size,
+    traps: met.first_items(@traps).map(sighting => @trap(cellar, start, sighting)),
   }
 }
 
-fn Inquiry.trap<n>(self, cellar: Cellar, start: Position, tally: Tally) -> Trap {
-  path = if @scout is some(scout) and tally.deep is some(encounter) {
-    scout.way_in(encounter)
-  } else {
-    way_in(@plain, @plain.sightings[tally.number])
-  }
-
+fn Inquiry.trap<n>(self, cellar: Cellar, start: Position, sighting: Sighting) -> Trap {
+  path = @way_in(sighting.way)
   Trap {
-    deadlock: deadlock_of(@plain.board, @plain.book.patterns[tally.number]),
-    times_met: tally.count,
+    deadlock: deadlock_of(@plain.board, @plain.book.patterns[sighting.pattern]),
+    times_met: sighting.count,
     way_in: walking.moves_through(cellar, start, path),
     position: path[path.size - 1],
   }
 }
 
-fn way_in<n>(search: Search<n>, sighting: Sighting) -> List<Position> {
-  var path = search.path_to(sighting.before)
-  path.push(path[path.size - 1].after(sighting.push))
-  positions_after(search.board, path)
+// Returns the position after each push from the start, up to and including the way's.
+fn Inquiry.way_in<n>(self, way: Way) -> List<Position> {
+  match way {
+    :plain(before, push) => {
+      var path = @plain.path_to(before)
+      path.push(path[path.size - 1].after(push))
+      positions_after(@plain.board, path)
+    }
+    :deep(encounter) => {
+      deep = @deep else panic("the deep search met a pattern without being run")
+      scout.way_in(deep, encounter)
+    }
+  }
 }
 
 // Leaves out the path's first state, which is the start.

@@ -11,16 +11,18 @@ test "each pattern is learned from a position that matches it, and no answer cha
   board = Board<1>(level.cellar)
   var plain = Search.new(board, board.state(level.start))
   if plain.obstacle is not none { return }
-  var scout = Scout(DeepSearch.of(plan, Placement.of(plan, level.start), 1_000_000) else return)
+  var deep = DeepSearch.of(plan, Placement.of(plan, level.start), 1_000_000) else return
 
-  ending = scout.explore(edit plain, 1_000_000) else panic("it paused")
-  pushes: Int? = if ending is :found(link) { scout.deep.path_to(link).size } else { none }
+  ending = explore(edit deep, edit plain, 1_000_000) else panic("it paused")
+  pushes: Int? = if ending is :found(link) { deep.path_to(link).size } else { none }
   expect pushes == model.fewest_pushes(drawing)
-  expect scout.sightings.size == plain.book.patterns.size
-  for number, sighting in scout.sightings {
-    soonest = sighting.soonest else panic("a pattern was never met")
-    path = scout.way_in(soonest)
-    expect path.size == soonest.pushes + 1
-    expect plain.book.patterns[number].matches(board.state(path[soonest.pushes]))
+
+  sightings = plain.sightings.soonest_first()
+  expect sightings.size == plain.book.patterns.size
+  for sighting in sightings {
+    :deep(soonest) = sighting.way else panic("the plain search never ran")
+    path = way_in(deep, soonest)
+    expect path.size == sighting.pushes + 1
+    expect plain.book.patterns[sighting.pattern].matches(board.state(path[sighting.pushes]))
   }
 }
