@@ -5,21 +5,15 @@
 // the estimate, so where there are many, those pushes aren't stored until the search has got that
 // far.
 import ./board { Board, Push, State }
-import ./bound { Bound }
 import ./frontier { Entry, Errand, Frontier }
+import ./lookout { Lookout, Obstacle }
 import ./packing { Packing }
-import ./pattern_book { PatternBook }
-import ./rules { Kind }
-import ./sightings { Sightings }
 import ./squares { Squares }
 import ./state_table { Route, StateId, StateTable }
 
 pub type StateLimit = Int where 1 <= it <= state_table.max_states
 
 pub type Ending = found(StateId) | exhausted | over_limit
-
-// Why a state is hopeless, when that shows without a search.
-pub type Obstacle = stranded(square: Int, kind: Kind) | deadlocked(pattern: Int) | unpairable
 
 // A state takes about this much beside its key: its route, its slots and its place in the frontier.
 const overhead_bytes = 24
@@ -34,11 +28,10 @@ const patience = 5000
 const start_id: StateId = 0
 
 pub type Search<n> {
-  pub readonly board: Board<n>,
-  pub readonly bound: Bound<n>,
-  pub readonly book: PatternBook<n>,
+  pub lookout: Lookout<n>,
+
+  // If the start is lost at a glance, this says why, and the search is exhausted at once.
   pub readonly obstacle: Obstacle?,
-  pub sightings: Sightings = Sightings(),
 
   packing: Packing,
   states: StateTable,
@@ -56,43 +49,24 @@ pub fn Search.new<n>(board: Board<n>, start: State<n>) -> Search<n> {
   packing.pack(board.normalize(start), edit key)
   _ = states.add(key, Route { parent: start_id, pushes: 0 })
 
-  var bound = Bound.new(board), frontier = Frontier()
-  var book = PatternBook.new(board, bound.live)
-  var obstacle = local_obstacle(bound.live, edit book, start)
-  if obstacle is none {
-    match bound.measure(start.barrels) {
-      some(remaining) => frontier.add(Entry { id: start_id, pushes: 0, remaining })
-      none => obstacle = :unpairable
-    }
+  var lookout = Lookout.new(board), frontier = Frontier()
+  obstacle = lookout.obstacle_in(start)
+  if obstacle is none and lookout.bound.measure(start.barrels) is some(remaining) {
+    frontier.add(Entry { id: start_id, pushes: 0, remaining })
   }
 
-  Search { board, bound, book, obstacle, packing, states, frontier }
-}
-
-fn local_obstacle<n>(live: Squares<n>, edit book: PatternBook<n>, start: State<n>) -> Obstacle? {
-  stranded = start.barrels.all().without(live)
-  if not stranded.is_empty() {
-    return :stranded(stranded.lowest(), start.barrels.kind_at(stranded.lowest()))
-  }
-
-  var pattern: Int? = none
-  start.barrels.all().each(square => { pattern = pattern else book.learn(start, square) })
-  :deadlocked(try pattern)
+  Search { lookout, obstacle, packing, states, frontier }
 }
 
 pub fn Search.state_count<n>(self) -> Int { @states.size }
 
 // Returns about how many states it could have stored in the time that it has taken. A short search
 // spends most of that on proofs, whose steps are slower on a larger bitboard.
-pub fn Search.work<n>(self) -> Int { @states.size + @book.effort() * n / 32 }
+pub fn Search.work<n>(self) -> Int { @states.size + @lookout.book.effort() * n / 32 }
 
 // Returns about how many of this level's states fit in so many bytes.
 pub fn Search.states_fitting<n>(self, bytes: Size) -> Int {
   bytes / (8 * @packing.key_words + overhead_bytes)
-}
-
-pub fn Search.run<n>(edit self, limit: StateLimit) -> Ending {
-  @run_until(limit, limit) else panic("the search passed its limit")
 }
 
 // Returns none once it has more than `pause` states, and can then be run again.
@@ -106,22 +80,6 @@ pub fn Search.run_until<n>(edit self, pause: Int, limit: StateLimit) -> Ending? 
     if not @expand(entry, limit) { return :over_limit }
   }
 
-  none
-}
-
-// For another search of this level: returns the number of a pattern that a push to the square has
-// run into, which may be a new one. This search can't be run afterward.
-pub fn Search.examine<n>(edit self, state: State<n>, square: Int) -> Int? {
-  if not @bound.live.has(square) { return none }
-  @book.find(state, square) else @book.learn(state, square)
-}
-
-// Returns why a push to the square has lost the level, if that shows without a search. Like
-// `examine`, this is for a search that won't be run.
-pub fn Search.obstacle_after<n>(edit self, state: State<n>, square: Int) -> Obstacle? {
-  if not @bound.live.has(square) { return :stranded(square, state.barrels.kind_at(square)) }
-  if @examine(state, square) is some(pattern) { return :deadlocked(pattern) }
-  if @bound.measure(state.barrels) is none { return :unpairable }
   none
 }
 
@@ -142,7 +100,7 @@ fn Search.state<n>(self, id: StateId) -> State<n> { @packing.unpack<n>(@states.k
 fn Search.expand<n>(edit self, entry: Entry, limit: StateLimit) -> Bool {
   state = @state(entry.id)
   if entry.errand is :revisit {
-    idle = @bound.idle_barrels(state.barrels)
+    idle = @lookout.bound.idle_barrels(state.barrels)
     _ = @list_pushes(entry, state, idle)
     return @store_pushes(entry, state, :long_shot, limit)
   }
@@ -155,12 +113,13 @@ fn Search.expand<n>(edit self, entry: Entry, limit: StateLimit) -> Bool {
 
 // Returns the idle barrels, or no barrels if it isn't worth finding them.
 fn Search.barrels_to_put_off<n>(edit self, state: State<n>) -> Squares<n> {
-  if @patience_left == 0 or state.barrels.within(@board.marks).all().count() <= few_barrels {
+  if @patience_left == 0
+      or state.barrels.within(@lookout.board.marks).all().count() <= few_barrels {
     return Squares<n>()
   }
 
   @patience_left -= 1
-  @bound.idle_barrels(state.barrels)
+  @lookout.bound.idle_barrels(state.barrels)
 }
 
 // Returns an entry for the same state, at the lowest estimate that an idle barrel's push can have.
@@ -175,24 +134,25 @@ fn revisit_of<n>(entry: Entry, state: State<n>) -> Entry {
 fn Search.list_pushes<n>(edit self, entry: Entry, state: State<n>, chosen: Squares<n>) -> Bool {
   @pushes.clear()
   @keys.clear()
-  reach = @board.reach(state)
-  chokepoints = reach.chokepoints(@board.layout.stride)
+  board = @lookout.board
+  reach = board.reach(state)
+  chokepoints = reach.chokepoints(board.layout.stride)
   var has_others = false
-  @board.each_push(state.barrels, reach, push => {
-    if not @bound.live.has(push.to) { return }
+  board.each_push(state.barrels, reach, push => {
+    if not @lookout.bound.live.has(push.to) { return }
     if not chosen.has(push.from) {
       has_others = true
       return
     }
 
     next = state.after(push)
-    if @book.find(next, push.to) is some(pattern) {
-      @sightings.record(pattern, entry.pushes, :plain(entry.id, push))
+    if @lookout.book.find(next, push.to) is some(pattern) {
+      @lookout.sightings.record(pattern, entry.pushes, :plain(entry.id, push))
       return
     }
 
     @pushes.push(push)
-    @packing.pack(@board.normalize_after(next, reach, chokepoints), edit @keys)
+    @packing.pack(board.normalize_after(next, reach, chokepoints), edit @keys)
     @states.prefetch(@keys.last_items(@packing.key_words))
   })
 
@@ -215,11 +175,11 @@ fn Search.store_pushes<n>(
     if known is some(id) and @states.route(id).pushes <= route.pushes { continue }
 
     // This is measured here so that a state with nothing new to store never pays for it.
-    _ = @bound.measure(state.barrels)
+    _ = @lookout.bound.measure(state.barrels)
     push = @pushes[i]
-    remaining = @bound.measure_after(push) else continue
-    if @book.learn(state.after(push), push.to) is some(pattern) {
-      @sightings.record(pattern, entry.pushes, :plain(entry.id, push))
+    remaining = @lookout.bound.measure_after(push) else continue
+    if @lookout.book.learn(state.after(push), push.to) is some(pattern) {
+      @lookout.sightings.record(pattern, entry.pushes, :plain(entry.id, push))
       continue
     }
 

@@ -2,6 +2,10 @@ import ./helpers { level_of }
 import ./levels
 import ./model
 
+pub fn run<n>(edit search: Search<n>, limit: StateLimit) -> Ending {
+  search.run_until(limit, limit) else panic("the search passed its limit")
+}
+
 fn search_of(drawing: Str) -> Search<1> {
   level = level_of(drawing)
   board = Board<1>(level.cellar)
@@ -10,7 +14,7 @@ fn search_of(drawing: Str) -> Search<1> {
 
 fn fewest_pushes(drawing: Str) -> Int? {
   var search = search_of(drawing)
-  match search.run(1_000_000) {
+  match run(edit search, 1_000_000) {
     :found(id) => search.path_to(id).size - 1
     :exhausted => none
     :over_limit => panic("too many states")
@@ -30,9 +34,9 @@ test "no two stored states are only a walk apart" (seed: u64) {
   drawing = model.solvable_level(seed, 5, 5, 4)
   cellar = level_of(drawing).cellar
   var search = search_of(drawing), covered = Set<Text>()
-  _ = search.run(100)
+  _ = run(edit search, 100)
   for id in 0..search.state_count() {
-    stored = levels.draw(cellar, search.board.position(search.state(u32(id)))).join("\n")
+    stored = levels.draw(cellar, search.lookout.board.position(search.state(u32(id)))).join("\n")
     expect not covered.has(stored)
     covered.extend(model.after_each_walk(stored))
   }
@@ -41,26 +45,26 @@ test "no two stored states are only a walk apart" (seed: u64) {
 test "it stops when one more state would pass its limit" {
   drawing = "########\n#@$  . #\n########"
   var short = search_of(drawing), enough = search_of(drawing)
-  expect short.run(3) == :over_limit and short.state_count() == 3
-  expect enough.run(4) is :found(_)
+  expect run(edit short, 3) == :over_limit and short.state_count() == 3
+  expect run(edit enough, 4) is :found(_)
 }
 
 test "no learned pattern or dead square is in a position that the model can solve" (seed: u64) {
   drawing = model.solvable_level(seed, 4, 4, 4)
   var search = search_of(drawing)
-  while search.run(1_000_000) is :found(_) {}  // Going on past each solution learns more.
+  while run(edit search, 1_000_000) is :found(_) {}  // Going on past each solution learns more.
   for position, fewest in model.solve_everything(drawing) {
     if fewest is none { continue }
-    state = search.board.state(level_of(position).start)
-    expect not search.book.patterns.any(pattern => pattern.matches(state))
-    expect search.bound.live.has_all(state.barrels.all())
+    state = search.lookout.board.state(level_of(position).start)
+    expect not search.lookout.book.patterns.any(pattern => pattern.matches(state))
+    expect search.lookout.bound.live.has_all(state.barrels.all())
   }
 }
 
 test "a pattern is learned once, and keeps states out of the table" {
   var search = search_of("#######\n#. $ .#\n# $   #\n# @   #\n#######")
-  expect search.run(1000) is :found(_)
-  patterns = search.book.patterns
+  expect run(edit search, 1000) is :found(_)
+  patterns = search.lookout.book.patterns
   expect patterns.size > 0 and patterns.all(a => patterns.count(b => a == b) == 1)
   for id in 0..search.state_count() {
     expect not patterns.any(pattern => pattern.matches(search.state(u32(id))))
@@ -75,16 +79,16 @@ test "fewer states fit in the same memory if they have more barrels" {
 
 test "a shorter route to a stored state replaces a longer one" (seed: u64) {
   var search = search_of(model.solvable_level(seed, 5, 5, 3))
-  while search.run(1_000_000) is :found(_) {}
+  while run(edit search, 1_000_000) is :found(_) {}
   for id in 0..search.state_count() {
     (state, pushes) = (search.state(u32(id)), search.states.route(u32(id)).pushes)
     expect search.path_to(u32(id)).size == pushes + 1
-    if search.board.marks.has_all(state.barrels.all()) { continue }  // This isn't expanded.
+    if search.lookout.board.marks.has_all(state.barrels.all()) { continue }  // This isn't expanded.
 
-    search.board.each_push(state.barrels, search.board.reach(state), push => {
-      if search.book.patterns.any(pattern => pattern.matches(state.after(push))) { return }
+    search.lookout.board.each_push(state.barrels, search.lookout.board.reach(state), push => {
+      if search.lookout.book.patterns.any(pattern => pattern.matches(state.after(push))) { return }
       var key = List<u64>()
-      search.packing.pack(search.board.normalize(state.after(push)), edit key)
+      search.packing.pack(search.lookout.board.normalize(state.after(push)), edit key)
       if search.states.find(key) is some(next) {
         expect search.states.route(next).pushes <= pushes + 1
       }
@@ -96,6 +100,23 @@ test "whenever it stops putting off pushes, it needs as few as the model" (seed:
   drawing = model.with_a_mark_moved(model.solvable_level(seed, 5, 4, 3), seed)
   crowded = search_of("{drawing}\n{"#*****#\n".repeat(4)}#######")
   var search = Search { ..crowded, patience_left: Int(left) % 8 }
-  pushes = if search.run(1_000_000) is :found(id) { search.path_to(id).size - 1 } else { none }
+  pushes = if run(edit search, 1_000_000) is :found(id) {
+    search.path_to(id).size - 1
+  } else {
+    none
+  }
+
   expect pushes == model.fewest_pushes(drawing)
+}
+
+test "it needs as few pushes as the model, whatever else its lookout is asked" (seed: u64) {
+  drawing = model.solvable_level(seed, 5, 4, 3)
+  var search = search_of(drawing), ending: Ending? = none
+  for other, _ in model.solve_everything(drawing) {
+    _ = search.lookout.obstacle_in(search.lookout.board.state(level_of(other).start))
+    ending = ending else search.run_until(search.state_count(), 1_000_000)
+  }
+
+  some(:found(id)) = ending else panic("a solvable level wasn't solved")
+  expect search.path_to(id).size - 1 == model.fewest_pushes(drawing)
 }

@@ -5,8 +5,9 @@ import ./deep/deep_search { DeepSearch }
 import ./deep/placement { Placement }
 import ./deep/plan { Plan }
 import ./deep/scout
+import ./lookout { Lookout, Obstacle }
 import ./rules { Cellar, Kind, Move, Point, Position }
-import ./search { Obstacle, Search, StateLimit }
+import ./search { Search, StateLimit }
 import ./sightings { Sighting, Way }
 import ./walking
 
@@ -38,15 +39,17 @@ pub data Limits {
 
 pub data Analysis {
   verdict: Verdict,
-  state_count: Int,
   dead_squares: Set<Point>,
 
+  // The rest are left as they are if the verdict took no search.
+  state_count: Int = 0,
+
   // How long the plain search took, as `Search.work` counts it.
-  work: Int,
+  work: Int = 0,
 
   // How many traps the search met, and those of them that it met after the fewest pushes.
-  trap_count: Int,
-  traps: List<Trap>,
+  trap_count: Int = 0,
+  traps: List<Trap> = [],
 }
 
 // The cellar has to be a Level's, and the position one that can come up in that level.
@@ -64,17 +67,17 @@ pub fn first_obvious_loss(cellar: Cellar, line: [Position]) -> (Int, Analysis)? 
   // This looks at so few states that the largest bitboard can serve for every level.
   board = Board<64>(cellar)
   var state = board.state(line[0]), at = 0
-  var plain = Search.new(board, state)
-  var obstacle = plain.obstacle
+  var lookout = Lookout.new(board)
+  var obstacle = lookout.obstacle_in(state)
   while obstacle is none {
     at += 1
     before = replace(edit state, board.state(try line.get(at)))
     landing = state.barrels.all().without(before.barrels.all()).lowest()
-    obstacle = plain.obstacle_after(state, landing)
+    obstacle = lookout.obstacle_after(state, landing)
   }
 
-  verdict = Verdict.hopeless(reason(plain, obstacle))
-  (at, Inquiry { plain, limit: 1, traps: 0 }.analysis(cellar, line[0], verdict))
+  verdict = Verdict.hopeless(reason(lookout, obstacle))
+  (at, Analysis { verdict, dead_squares: dead_squares(lookout) })
 }
 
 // An analysis that's done, or else paused on a bitboard of one of these sizes.
@@ -127,7 +130,7 @@ pub fn finish(take job: Job, cellar: Cellar, start: Position) -> Analysis {
   analysis
 }
 
-// The plain search goes first, and keeps the patterns even after the deep one has taken over.
+// The plain search goes first. If the deep one takes over, it goes on with the same lookout.
 pub type Inquiry<n> { plain: Search<n>, deep: DeepSearch? = none, limit: StateLimit, traps: Size }
 
 fn begin_on<n>(
@@ -166,15 +169,15 @@ fn resume<n>(
 // Returns none if it has paused, which it does once it has more than `pause` states.
 fn Inquiry.run<n>(edit self, cellar: Cellar, start: Position, pause: Int) -> Verdict? {
   path = if edit @deep is some(deep) {
-    match try scout.explore(edit deep, edit @plain, pause) {
+    match try scout.explore(edit deep, edit @plain.lookout, pause) {
       :found(link) => deep.path_to(link)
       :exhausted => return :hopeless(:exhausted)
       :over_limit => return :undecided
     }
   } else {
     match try @plain.run_until(pause, @limit) {
-      :found(id) => positions_after(@plain.board, @plain.path_to(id))
-      :exhausted => return :hopeless(reason(@plain, @plain.obstacle))
+      :found(id) => positions_after(@plain.lookout.board, @plain.path_to(id))
+      :exhausted => return :hopeless(reason(@plain.lookout, @plain.obstacle))
       :over_limit => return :undecided
     }
   }
@@ -183,11 +186,11 @@ fn Inquiry.run<n>(edit self, cellar: Cellar, start: Position, pause: Int) -> Ver
 }
 
 fn Inquiry.analysis<n>(self, cellar: Cellar, start: Position, take verdict: Verdict) -> Analysis {
-  met = @plain.sightings.soonest_first()
+  met = @plain.lookout.sightings.soonest_first()
   Analysis {
     verdict,
     state_count: @deep?.state_count() else @plain.state_count(),
-    dead_squares: @plain.board.points(@plain.board.floor.without(@plain.bound.live)),
+    dead_squares: dead_squares(@plain.lookout),
     work: @plain.work(),
     trap_count: met.size,
     traps: met.first_items(@traps).map(sighting => @trap(cellar, start, sighting)),
@@ -197,7 +200,7 @@ fn Inquiry.analysis<n>(self, cellar: Cellar, start: Position, take verdict: Verd
 fn Inquiry.trap<n>(self, cellar: Cellar, start: Position, sighting: Sighting) -> Trap {
   path = @way_in(sighting.way)
   Trap {
-    deadlock: deadlock_of(@plain.board, @plain.book.patterns[sighting.pattern]),
+    deadlock: deadlock_of(@plain.lookout.board, @plain.lookout.book.patterns[sighting.pattern]),
     times_met: sighting.count,
     way_in: walking.moves_through(cellar, start, path),
     position: path[path.size - 1],
@@ -210,7 +213,7 @@ fn Inquiry.way_in<n>(self, way: Way) -> List<Position> {
     :plain(before, push) => {
       var path = @plain.path_to(before)
       path.push(path[path.size - 1].after(push))
-      positions_after(@plain.board, path)
+      positions_after(@plain.lookout.board, path)
     }
     :deep(encounter) => {
       deep = @deep else panic("the deep search met a pattern without being run")
@@ -224,11 +227,15 @@ fn positions_after<n>(board: Board<n>, path: [State<n>]) -> List<Position> {
   path[1..].map(state => board.position(state))
 }
 
-fn reason<n>(search: Search<n>, found: Obstacle?) -> Reason {
+fn dead_squares<n>(lookout: Lookout<n>) -> Set<Point> {
+  lookout.board.points(lookout.board.floor.without(lookout.bound.live))
+}
+
+fn reason<n>(lookout: Lookout<n>, found: Obstacle?) -> Reason {
   obstacle = found else return :exhausted
   match obstacle {
-    :stranded(square, kind) => :stranded(search.board.layout.point(square), kind)
-    :deadlocked(number) => :deadlocked(deadlock_of(search.board, search.book.patterns[number]))
+    :stranded(square, kind) => :stranded(lookout.board.layout.point(square), kind)
+    :deadlocked(number) => :deadlocked(deadlock_of(lookout.board, lookout.book.patterns[number]))
     :unpairable => :unpairable
   }
 }

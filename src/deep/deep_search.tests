@@ -29,7 +29,7 @@ fn plain_fewest_pushes(drawing: Str) -> Int? {
   level = level_of(drawing)
   board = Board<2>(level.cellar)
   var plain = Search.new(board, board.state(level.start))
-  match plain.run(1_000_000) {
+  match search.run(edit plain, 1_000_000) {
     :found(id) => plain.path_to(id).size - 1
     :exhausted => none
     :over_limit => panic("too many states")

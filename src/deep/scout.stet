@@ -1,14 +1,14 @@
 // Runs a deep search, and goes on learning deadlock patterns between its rounds.
+import /src/lookout { Lookout }
 import /src/rules { Position }
-import /src/search { Search }
 import ./deep_search { DeepSearch, Ending }
 import ./expander { Encounter }
 
 // Returns none once it has more than `pause` states, and can then be called again.
-pub fn explore<n>(edit deep: DeepSearch, edit plain: Search<n>, pause: Int) -> Ending? {
+pub fn explore<n>(edit deep: DeepSearch, edit lookout: Lookout<n>, pause: Int) -> Ending? {
   while deep.state_count() <= pause {
-    for pattern in plain.book.patterns[deep.snares.count()..] {
-      deep.snares.add(deep.chart.plan, plain.board.layout, pattern)
+    for pattern in lookout.book.patterns[deep.snares.count()..] {
+      deep.snares.add(deep.chart.plan, lookout.board.layout, pattern)
     }
 
     // An exhausted search has played no round, so the expanders have nothing new.
@@ -16,14 +16,14 @@ pub fn explore<n>(edit deep: DeepSearch, edit plain: Search<n>, pause: Int) -> E
     if ending == :exhausted { return ending }
     for expander in deep.expanders {
       for (pattern, encounter) in expander.caught {
-        plain.sightings.record(pattern, encounter.pushes, :deep(encounter))
+        lookout.sightings.record(pattern, encounter.pushes, :deep(encounter))
       }
 
       for suspect in expander.suspects {
-        state = plain.board.state(position_after(deep, suspect))
+        state = lookout.board.state(position_after(deep, suspect))
         moved = deep.chart.plan.points[deep.chart.plan.spot(suspect.push.to)]
-        pattern = plain.examine(state, plain.board.layout.square(moved)) else continue
-        plain.sightings.record(pattern, suspect.pushes, :deep(suspect))
+        pattern = lookout.pattern_after(state, lookout.board.layout.square(moved)) else continue
+        lookout.sightings.record(pattern, suspect.pushes, :deep(suspect))
       }
     }
 

@@ -9,20 +9,20 @@ test "each pattern is learned from a position that matches it, and no answer cha
   level = level_of(drawing)
   plan = Plan.of(level.cellar) else panic("it doesn't fit")
   board = Board<1>(level.cellar)
-  var plain = Search.new(board, board.state(level.start))
-  if plain.obstacle is not none { return }
+  var lookout = Lookout.new(board)
+  if lookout.obstacle_in(board.state(level.start)) is not none { return }
   var deep = DeepSearch.of(plan, Placement.of(plan, level.start), 1_000_000) else return
 
-  ending = explore(edit deep, edit plain, 1_000_000) else panic("it paused")
+  ending = explore(edit deep, edit lookout, 1_000_000) else panic("it paused")
   pushes: Int? = if ending is :found(link) { deep.path_to(link).size } else { none }
   expect pushes == model.fewest_pushes(drawing)
 
-  sightings = plain.sightings.soonest_first()
-  expect sightings.size == plain.book.patterns.size
+  sightings = lookout.sightings.soonest_first()
+  expect sightings.size == lookout.book.patterns.size
   for sighting in sightings {
     :deep(soonest) = sighting.way else panic("the plain search never ran")
     path = way_in(deep, soonest)
     expect path.size == sighting.pushes + 1
-    expect plain.book.patterns[sighting.pattern].matches(board.state(path[sighting.pushes]))
+    expect lookout.book.patterns[sighting.pattern].matches(board.state(path[sighting.pushes]))
   }
 }

@@ -12,8 +12,8 @@ test "a push is caught exactly when the pattern book would catch it" (seed: u64)
   plan = Plan.of(level.cellar) else panic("it doesn't fit")
   board = Board<2>(level.cellar)
   var plain = Search.new(board, board.state(level.start)), snares = Snares()
-  while plain.run(1_000_000) is :found(_) {}
-  for pattern in plain.book.patterns { snares.add(plan, board.layout, pattern) }
+  while search.run(edit plain, 1_000_000) is :found(_) {}
+  for pattern in plain.lookout.book.patterns { snares.add(plan, board.layout, pattern) }
 
   for position, _ in model.solve_everything(drawing) {
     placement = Placement.of(plan, level_of(position).start)
@@ -22,8 +22,10 @@ test "a push is caught exactly when the pattern book would catch it" (seed: u64)
       to = plan.spot(push.to)
       var next = Placement { ..placement, keeper: plan.spot(push.from) }
       next.spots[barrel] = to
-      expected =
-        plain.book.find(board.state(next.position(plan)), board.layout.square(plan.points[to]))
+      expected = plain.lookout.book.find(
+        board.state(next.position(plan)),
+        board.layout.square(plan.points[to]),
+      )
       expect snares.find(scene, push, to) == expected
     })
   }
