@@ -111,6 +111,25 @@ pub fn Board.new<n>(cellar: Cellar) -> Board<n> {
   Board { layout, floor, marks }
 }
 
+// A board in any of the sizes that the searches are built for.
+pub type AnyBoard =
+  | tiny(Board<1>)
+  | small(Board<2>)
+  | medium(Board<4>)
+  | large(Board<12>)
+  | huge(Board<64>)
+
+// Chooses the smallest that the level fits.
+pub fn AnyBoard.new(cellar: Cellar) -> AnyBoard {
+  match Layout(cellar).size.ceil_div(64) {
+    1 => :tiny(Board<1>(cellar))
+    2 => :small(Board<2>(cellar))
+    3..=4 => :medium(Board<4>(cellar))
+    5..=12 => :large(Board<12>(cellar))
+    else => :huge(Board<64>(cellar))
+  }
+}
+
 pub fn Board.state<n>(self, position: Position) -> State<n> {
   var barrels = Barrels<n>()
   for point, kind in position.barrels { barrels.add(@layout.square(point), kind) }

@@ -1,5 +1,5 @@
 // A level's par is a solution with the fewest pushes, and the fewest moves that those allow.
-import ./board { Board, Layout }
+import ./board { AnyBoard }
 import ./par/sweep
 import ./rules { Cellar, Move, Position }
 import ./search { StateLimit }
@@ -12,12 +12,12 @@ pub fn find(cellar: Cellar, start: Position, solution: [Move], limit: StateLimit
       and moves.count(move => move.is_push) == solution.count(move => move.is_push)
   }
 
-  moves = try match Layout(cellar).size.ceil_div(64) {
-    1 => sweep.shorten(Board<1>(cellar), cellar, start, solution, limit)
-    2 => sweep.shorten(Board<2>(cellar), cellar, start, solution, limit)
-    3..=4 => sweep.shorten(Board<4>(cellar), cellar, start, solution, limit)
-    5..=12 => sweep.shorten(Board<12>(cellar), cellar, start, solution, limit)
-    else => sweep.shorten(Board<64>(cellar), cellar, start, solution, limit)
+  moves = try match AnyBoard(cellar) {
+    :tiny(board) => sweep.shorten(board, cellar, start, solution, limit)
+    :small(board) => sweep.shorten(board, cellar, start, solution, limit)
+    :medium(board) => sweep.shorten(board, cellar, start, solution, limit)
+    :large(board) => sweep.shorten(board, cellar, start, solution, limit)
+    :huge(board) => sweep.shorten(board, cellar, start, solution, limit)
   }
 
   if not rules.is_solution(cellar, start, moves) { panic("a par doesn't replay") }

@@ -1,5 +1,5 @@
 // Runs the searches that suit a level, and turns what they find back into points and moves.
-import ./board { Board, Layout, State }
+import ./board { AnyBoard, Board, State }
 import ./deadlock { Pattern }
 import ./deep/deep_search { DeepSearch }
 import ./deep/placement { Placement }
@@ -91,13 +91,15 @@ pub type Job =
 
 // Does the start of `analyze`, in little time and memory. For most levels, that's all of it.
 pub fn begin(cellar: Cellar, start: Position, limits: Limits) -> Job {
-  match Layout(cellar).size.ceil_div(64) {
-    1 => begin_on(Board<1>(cellar), cellar, start, limits, (take paused) => :tiny(paused))
-    2 => begin_on(Board<2>(cellar), cellar, start, limits, (take paused) => :small(paused))
-    3..=4 => begin_on(Board<4>(cellar), cellar, start, limits, (take paused) => :medium(paused))
-    5..=12 => begin_on(Board<12>(cellar), cellar, start, limits, (take paused) => :large(paused))
-    else => begin_on(Board<64>(cellar), cellar, start, limits, (take paused) => :huge(paused))
+  job: Job = match AnyBoard(cellar) {
+    :tiny(board) => :tiny(Box.of(Inquiry.new(board, start, limits)))
+    :small(board) => :small(Box.of(Inquiry.new(board, start, limits)))
+    :medium(board) => :medium(Box.of(Inquiry.new(board, start, limits)))
+    :large(board) => :large(Box.of(Inquiry.new(board, start, limits)))
+    :huge(board) => :huge(Box.of(Inquiry.new(board, start, limits)))
   }
+
+  proceed(job, cellar, start, limits.pause)
 }
 
 pub fn Job.is_decided(self) -> Bool { self is :done(done) and done.verdict is not :undecided }
@@ -131,28 +133,20 @@ pub fn finish(take job: Job, cellar: Cellar, start: Position) -> Analysis {
 }
 
 // The plain search goes first. If the deep one takes over, it goes on with the same lookout.
-pub type Inquiry<n> { plain: Search<n>, deep: DeepSearch? = none, limit: StateLimit, traps: Size }
+pub type Inquiry<n> {
+  plain: Search<n>,
+  deep: DeepSearch? = none,
+  limit: StateLimit,
+  traps: Size,
 
-fn begin_on<n>(
-  board: Board<n>,
-  cellar: Cellar,
-  start: Position,
-  limits: Limits,
-  pause: fn(take Box<Inquiry<n>>) -> Job,
-) -> Job {
+  // This is none once the deep search has had its chance to take over.
+  handover: StateLimit?,
+}
+
+fn Inquiry.new<n>(board: Board<n>, start: Position, limits: Limits) -> Inquiry<n> {
   plain = Search.new(board, board.state(start))
   limit = limits.states else plain.states_fitting(default_bytes)
-  var inquiry = Inquiry { plain, limit, traps: limits.traps }
-  var verdict = inquiry.run(cellar, start, limits.handover)
-  if verdict is none and Plan.of(cellar) is some(plan) {
-    match DeepSearch.of(plan, Placement.of(plan, start), limit) {
-      some(deep) => inquiry.deep = deep
-      none => verdict = :hopeless(:exhausted)
-    }
-  }
-
-  found = verdict else inquiry.run(cellar, start, limits.pause) else return pause(Box.of(inquiry))
-  :done(inquiry.analysis(cellar, start, found))
+  Inquiry { plain, limit, traps: limits.traps, handover: limits.handover }
 }
 
 fn resume<n>(
@@ -166,8 +160,23 @@ fn resume<n>(
   :done(inquiry.analysis(cellar, start, verdict))
 }
 
-// Returns none if it has paused, which it does once it has more than `pause` states.
+// Returns none if it has paused, which it does once it has more than `pause` states, but never
+// before the handover.
 fn Inquiry.run<n>(edit self, cellar: Cellar, start: Position, pause: Int) -> Verdict? {
+  if @handover.take() is some(handover) {
+    if @run_search(cellar, start, handover) is some(verdict) { return verdict }
+    if Plan.of(cellar) is some(plan) {
+      deep =
+        DeepSearch.of(plan, Placement.of(plan, start), @limit) else return :hopeless(:exhausted)
+      @deep = deep
+    }
+  }
+
+  @run_search(cellar, start, pause)
+}
+
+// Runs the deep search if that has taken over, and otherwise the plain one.
+fn Inquiry.run_search<n>(edit self, cellar: Cellar, start: Position, pause: Int) -> Verdict? {
   path = if edit @deep is some(deep) {
     match try scout.explore(edit deep, edit @plain.lookout, pause) {
       :found(link) => deep.path_to(link)
