@@ -1,9 +1,11 @@
 // Works out what each push that a player could make would cost.
 import parallel
+import ./analysis { Verdict }
 import ./legal_pushes { Push }
+import ./limits { Limits }
 import ./review { Stage }
 import ./rules { Cellar, Move, Point, Position }
-import ./solver { Limits, Verdict }
+import ./solver
 import ./walking
 
 // A few searches are begun side by side, and the hard ones are then finished in turn. The memory of

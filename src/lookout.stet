@@ -2,10 +2,11 @@
 //
 // All that it learns is true of the level itself. So one lookout can serve the plain search and
 // the deep one, in any order, or serve no search at all.
+import ./analysis { Deadlock, Reason }
 import ./board { Board, State }
 import ./bound { Bound }
 import ./pattern_book { PatternBook }
-import ./rules { Kind }
+import ./rules { Kind, Point }
 import ./sightings { Sightings }
 
 // Why a state is hopeless. A pattern has its number in the book.
@@ -52,4 +53,25 @@ pub fn Lookout.obstacle_after<n>(edit self, state: State<n>, square: Int) -> Obs
 pub fn Lookout.pattern_after<n>(edit self, state: State<n>, square: Int) -> Int? {
   if not @bound.live.has(square) { return none }
   @book.find(state, square) else @book.learn(state, square)
+}
+
+pub fn Lookout.dead_squares<n>(self) -> Set<Point> {
+  @board.points(@board.floor.without(@bound.live))
+}
+
+pub fn Lookout.reason_for<n>(self, obstacle: Obstacle) -> Reason {
+  match obstacle {
+    :stranded(square, kind) => :stranded(@board.layout.point(square), kind)
+    :deadlocked(pattern) => :deadlocked(@deadlock(pattern))
+    :unpairable => :unpairable
+  }
+}
+
+// Returns the pattern that has this number, in points.
+pub fn Lookout.deadlock<n>(self, number: Int) -> Deadlock {
+  pattern = @book.patterns[number]
+  Deadlock {
+    barrels: @board.barrel_points(pattern.barrels),
+    keeper_area: @board.points(pattern.keeper_area),
+  }
 }

@@ -3,15 +3,17 @@ import cli
 import io
 import parallel
 import system
+import ./analysis { Analysis, Verdict }
 import ./choices { Totals, Turn }
 import ./levels { Level }
+import ./limits { Limits }
 import ./notation
 import ./par
 import ./report
 import ./review { IllegalMove }
 import ./rules { Move }
 import ./search { StateLimit }
-import ./solver { Analysis, Limits, Verdict }
+import ./solver
 
 // This many levels are begun side by side. The hard ones are then finished in turn, so that only
 // one large search is in memory at a time.

@@ -1,7 +1,8 @@
 import ./helpers { level_of, long_haul }
+import ./limits { Limits }
 import ./model
 import ./notation
-import ./solver { Limits }
+import ./solver
 
 fn par_of(drawing: Str, limit: StateLimit? = none) -> Text? {
   level = level_of(drawing)

@@ -1,11 +1,11 @@
 // Words the solver's findings for a designer.
 import printf
+import ./analysis { Analysis, Deadlock }
 import ./choices { Fate, Rating, Totals, Turn }
 import ./levels { Level }
 import ./notation
 import ./review { Review }
 import ./rules { Cellar, Move, Point, Position }
-import ./solver { Analysis, Deadlock }
 
 const page_width = 80
 const panel_gap = 3

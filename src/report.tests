@@ -1,8 +1,10 @@
 import ./helpers { level_of }
+import ./limits { Limits }
+import ./solver
 
 fn verdict_of(drawing: Str) -> Text {
   level = level_of(drawing)
-  verdict(level.cellar, level.start, solver.analyze(level.cellar, level.start, solver.Limits {
+  verdict(level.cellar, level.start, solver.analyze(level.cellar, level.start, Limits {
     states: 1000,
   }))
 }

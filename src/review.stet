@@ -1,7 +1,9 @@
 // Finds the push at which a line of play makes a level hopeless.
 import parallel
+import ./analysis { Analysis, Verdict }
+import ./limits { Limits }
 import ./rules { Cellar, Illegal, Move, Position }
-import ./solver { Analysis, Limits, Verdict }
+import ./solver
 
 // A loss that a search of this many states can find is never hidden by later pushes.
 const brief_states = 1000

@@ -8,6 +8,7 @@ import ./board { Board, Push, State }
 import ./frontier { Entry, Errand, Frontier }
 import ./lookout { Lookout, Obstacle }
 import ./packing { Packing }
+import ./rules { Position }
 import ./squares { Squares }
 import ./state_table { Route, StateId, StateTable }
 
@@ -83,15 +84,20 @@ pub fn Search.run_until<n>(edit self, pause: Int, limit: StateLimit) -> Ending? 
   none
 }
 
-// Returns the states from the start to this one, each a push after the last.
-pub fn Search.path_to<n>(self, id: StateId) -> List<State<n>> {
-  var at = id, path: List<State<n>> = [@state(id)]
+// Returns the position after each push on the way to a state. Where its keeper is means nothing.
+pub fn Search.path_to<n>(self, id: StateId) -> List<Position> {
+  var at = id, path = List<Position>()
   while at != start_id {
+    path.push(@lookout.board.position(@state(at)))
     at = @states.route(at).parent
-    path.push(@state(at))
   }
 
   path.reversed()
+}
+
+// The same, with one more push from that state.
+pub fn Search.way_in<n>(self, before: StateId, push: Push) -> List<Position> {
+  @path_to(before) + [@lookout.board.position(@state(before).after(push))]
 }
 
 fn Search.state<n>(self, id: StateId) -> State<n> { @packing.unpack<n>(@states.key(id)) }

@@ -15,7 +15,7 @@ fn search_of(drawing: Str) -> Search<1> {
 fn fewest_pushes(drawing: Str) -> Int? {
   var search = search_of(drawing)
   match run(edit search, 1_000_000) {
-    :found(id) => search.path_to(id).size - 1
+    :found(id) => search.path_to(id).size
     :exhausted => none
     :over_limit => panic("too many states")
   }
@@ -82,7 +82,7 @@ test "a shorter route to a stored state replaces a longer one" (seed: u64) {
   while run(edit search, 1_000_000) is :found(_) {}
   for id in 0..search.state_count() {
     (state, pushes) = (search.state(u32(id)), search.states.route(u32(id)).pushes)
-    expect search.path_to(u32(id)).size == pushes + 1
+    expect search.path_to(u32(id)).size == pushes
     if search.lookout.board.marks.has_all(state.barrels.all()) { continue }  // This isn't expanded.
 
     search.lookout.board.each_push(state.barrels, search.lookout.board.reach(state), push => {
@@ -100,11 +100,7 @@ test "whenever it stops putting off pushes, it needs as few as the model" (seed:
   drawing = model.with_a_mark_moved(model.solvable_level(seed, 5, 4, 3), seed)
   crowded = search_of("{drawing}\n{"#*****#\n".repeat(4)}#######")
   var search = Search { ..crowded, patience_left: Int(left) % 8 }
-  pushes = if run(edit search, 1_000_000) is :found(id) {
-    search.path_to(id).size - 1
-  } else {
-    none
-  }
+  pushes = if run(edit search, 1_000_000) is :found(id) { search.path_to(id).size } else { none }
 
   expect pushes == model.fewest_pushes(drawing)
 }
@@ -118,5 +114,5 @@ test "it needs as few pushes as the model, whatever else its lookout is asked" (
   }
 
   some(:found(id)) = ending else panic("a solvable level wasn't solved")
-  expect search.path_to(id).size - 1 == model.fewest_pushes(drawing)
+  expect search.path_to(id).size == model.fewest_pushes(drawing)
 }

@@ -1,8 +1,10 @@
 import random
+import ./deep/plan { Plan }
 import ./helpers { level_of, long_haul }
+import ./levels
 import ./model
 import ./notation
-import ./levels
+import ./search { StateLimit }
 
 fn solution_of(drawing: Str, handover: StateLimit = 1_000_000) -> Text? {
   level = level_of(drawing)

@@ -30,7 +30,7 @@ fn plain_fewest_pushes(drawing: Str) -> Int? {
   board = Board<2>(level.cellar)
   var plain = Search.new(board, board.state(level.start))
   match search.run(edit plain, 1_000_000) {
-    :found(id) => plain.path_to(id).size - 1
+    :found(id) => plain.path_to(id).size
     :exhausted => none
     :over_limit => panic("too many states")
   }
