@@ -1,6 +1,7 @@
 import random
 import ./helpers { drawing_of, level_of }
 import ./levels { Level }
+import ./limits { Tuning }
 import ./model
 import ./notation
 import ./walking
@@ -57,7 +58,7 @@ fn check_turn(level: Level, turn: Turn, fewest: Map<Text, Int?>, limits: Limits)
 }
 
 fn each_limits(seed: u64) -> Limits {
-  Limits { states: each(none, Int(seed % 20) + 1), handover: each(1, 1_000_000) }
+  Limits { states: each(none, Int(seed % 20) + 1), tuning: Tuning { handover: each(1, 1_000_000) } }
 }
 
 test "the counts and verdicts after some moves are the model's, whatever the limit" (seed: u64) {

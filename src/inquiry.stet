@@ -28,7 +28,7 @@ pub type Inquiry<n> {
 pub fn Inquiry.new<n>(board: Board<n>, start: Position, limits: Limits) -> Inquiry<n> {
   plain = Search.new(board, board.state(start))
   limit = limits.states else plain.states_fitting(default_bytes)
-  Inquiry { plain, limit, traps: limits.traps, handover: limits.handover }
+  Inquiry { plain, limit, traps: limits.traps, handover: limits.tuning.handover }
 }
 
 // Returns none if it has paused, which it does once it has more than `pause` states, but never

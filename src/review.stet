@@ -77,7 +77,9 @@ fn analyze_after(
   }
 
   brief = Limits { ..limits, states: min(limits.states else brief_states, brief_states) }
-  var job = solver.begin(cellar, position, limits), pause: Int = limits.pause, checked = 0
+  var job = solver.begin(cellar, position, limits)
+  var pause: Int = limits.tuning.first_pause
+  var checked = 0
   while checked < earlier.size and not job.is_decided() {
     invariant every k in 0..checked {
       not is_lost_within_reach(cellar, earlier[k].position, limits)

@@ -2,6 +2,7 @@ import random
 import ./choices
 import ./helpers { level_of }
 import ./levels
+import ./limits { Tuning }
 import ./model
 import ./notation
 import ./report
@@ -16,7 +17,7 @@ test "the fatal push is the first after which the model finds no solution" (seed
   level = level_of(line[0])
   path = line[1..].map(drawing => level_of(drawing).start)
   moves = walking.moves_through(level.cellar, level.start, path)
-  limits = Limits { states: 1_000_000, handover: each(1, 1_000_000) }
+  limits = Limits { states: 1_000_000, tuning: Tuning { handover: each(1, 1_000_000) } }
   review = review_line(level.cellar, level.start, moves, limits)
 
   fewest = model.solve_everything(line[0])

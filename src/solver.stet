@@ -55,7 +55,7 @@ pub fn begin(cellar: Cellar, start: Position, limits: Limits) -> Job {
     :huge(board) => :huge(Box.of(Inquiry.new(board, start, limits)))
   }
 
-  proceed(job, cellar, start, limits.pause)
+  proceed(job, cellar, start, limits.tuning.first_pause)
 }
 
 pub fn Job.is_decided(self) -> Bool { self is :done(done) and done.verdict is not :undecided }

@@ -2,17 +2,15 @@ import random
 import ./deep/plan { Plan }
 import ./helpers { level_of, long_haul }
 import ./levels
+import ./limits { Tuning }
 import ./model
 import ./notation
 import ./search { StateLimit }
 
 fn solution_of(drawing: Str, handover: StateLimit = 1_000_000) -> Text? {
   level = level_of(drawing)
-  :solved(moves) = analyze(level.cellar, level.start, Limits {
-    states: 1_000_000,
-    handover,
-  }).verdict else return none
-
+  limits = Limits { states: 1_000_000, tuning: Tuning { handover } }
+  :solved(moves) = analyze(level.cellar, level.start, limits).verdict else return none
   notation.format(moves)
 }
 
@@ -55,7 +53,7 @@ test "the way into each trap is legal, and ends in a position that the model can
   analysis = analyze(level.cellar, level.start, Limits {
     states: 1_000_000,
     traps: 4,
-    handover: each(3, 1_000_000),
+    tuning: Tuning { handover: each(3, 1_000_000) },
   })
 
   expect analysis.traps.size == min(analysis.trap_count, 4)
@@ -72,9 +70,10 @@ test "the way into each trap is legal, and ends in a position that the model can
 test "a pause changes nothing" (seed: u64, handover: u8, pause: u8, limit: u8) {
   (width, height) = each((5, 5), (9, 8), (40, 4))
   level = level_of(model.with_a_mark_moved(model.solvable_level(seed, width, height, 4), seed))
-  limits = Limits { states: 2 * Int(limit) + 1, traps: 3, handover: Int(handover) / 8 + 1 }
-  expect analyze(level.cellar, level.start, Limits { ..limits, pause: Int(pause) + 1 })
-    == analyze(level.cellar, level.start, limits)
+  tuning = Tuning { handover: Int(handover) / 8 + 1 }
+  limits = Limits { states: 2 * Int(limit) + 1, traps: 3, tuning }
+  paused = Limits { ..limits, tuning: Tuning { ..tuning, first_pause: Int(pause) + 1 } }
+  expect analyze(level.cellar, level.start, paused) == analyze(level.cellar, level.start, limits)
 }
 
 test "the answer is the model's in the last words of each size of bitboard" (
