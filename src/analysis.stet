@@ -18,8 +18,8 @@ pub data Analysis {
   // The rest are left as they are if the verdict took no search.
   state_count: Int = 0,
 
-  // How long the plain search took, as `Search.work` counts it.
-  work: Int = 0,
+  // How long the plain search took, as the number of states that it could have stored meanwhile.
+  time_in_states: Int = 0,
 
   // How many traps the search met, and those of them that it met after the fewest pushes.
   trap_count: Int = 0,

@@ -107,11 +107,11 @@ pub fn Totals.add(edit self, turn: Turn) {
 }
 
 // Returns the turn at the end of a line. The stages and the end are those of `review.replay`.
-pub fn after(cellar: Cellar, stages: [Stage], end: Position, limits: Limits) -> Turn {
-  (_, analysis) = review.outcome_of(cellar, stages, end, limits)
+pub fn after(cellar: Cellar, stages: [Stage], end: Stage, limits: Limits) -> Turn {
+  analysis = review.outcome_of(cellar, stages, end, limits).analysis
   fate = fate_of(analysis.verdict)
-  choices = weigh(cellar, end, fate, analysis.dead_squares, limits)
-  Turn(stages.size - 1, end, fate, choices)
+  choices = weigh(cellar, end.position, fate, analysis.dead_squares, limits)
+  Turn(end.push_count, end.position, fate, choices)
 }
 
 // Shows each turn as soon as it's known, from the first stage on. It follows the stages' pushes,

@@ -65,7 +65,7 @@ test "the counts and verdicts after some moves are the model's, whatever the lim
   (level, moves) = random_play(seed)
   (stages, end) = review.replay(level.cellar, level.start, moves)
   limits = each_limits(seed)
-  turn = after(level.cellar, stages, end.position, limits)
+  turn = after(level.cellar, stages, end, limits)
   expect turn.pushes_made == moves.count(move => move.is_push)
   check_turn(level, turn, model.solve_everything(drawing_of(level.cellar, level.start)), limits)
 }

@@ -79,7 +79,7 @@ pub fn Inquiry.analysis<n>(
     verdict,
     state_count: @deep?.state_count() else @plain.state_count(),
     dead_squares: @plain.lookout.dead_squares(),
-    work: @plain.work(),
+    time_in_states: @plain.time_in_states(),
     trap_count: met.size,
     traps: met.first_items(@traps)
       .map(sighting => traps.describe(cellar, start, sighting, @plain, @deep)),

@@ -165,7 +165,7 @@ fn show_choices(chosen: [(Int, Level)], letters: Str, is_along: Bool, limits: Li
   if is_along {
     choices.along(level.cellar, stages, limits, turn => show_turn(level, turn, edit totals))
   } else {
-    show_turn(level, choices.after(level.cellar, stages, end.position, limits), edit totals)
+    show_turn(level, choices.after(level.cellar, stages, end, limits), edit totals)
   }
 
   print("\n{report.totals(totals)}")

@@ -93,7 +93,7 @@ pub fn line_of_play(cellar: Cellar, moves: [Move], found: Review) -> Text {
     return "After these moves:\n{outcome}"
   }
 
-  push = "push {played.count(move => move.is_push)} (move {played.size})"
+  push = "push {found.stage.push_count} (move {played.size})"
   :solved(rescue) = earlier_verdict else {
     doubt = "The search of the position before it reached --max-states."
     return "The level is lost by {push}, and perhaps sooner. {doubt}\n{outcome}"

@@ -53,6 +53,13 @@ fn looks_lost(drawing: Str, limits: Limits) -> Bool {
   solver.analyze(level.cellar, level.start, limits).verdict is :hopeless(_)
 }
 
+fn is_obviously_fatal(drawing: Str, next: Str) -> Bool {
+  level = level_of(drawing)
+  moves = walking.moves_through(level.cellar, level.start, [level_of(next).start])
+  (stages, _) = replay(level.cellar, level.start, moves) catch _ { panic("the push is illegal") }
+  first_obvious_loss(level.cellar, stages) is not none
+}
+
 // Returns the drawings along a game in a crowded room. Random games seldom hide a loss, so this one
 // is on the lookout for a fatal push that isn't plainly so, and avoids any other that looks lost.
 fn sly_game(seed: u64, limits: Limits) -> List<Text> {
@@ -60,13 +67,11 @@ fn sly_game(seed: u64, limits: Limits) -> List<Text> {
   start = model.random_room(edit rng, 9, 9, 24)
   var line: List<Text> = [model.winning_line(edit rng, start, 6)[0]]
   for _ in 0..8 {
-    level = level_of(line[line.size - 1])
-    var options = model.after_each_push(line[line.size - 1])
+    drawing = line[line.size - 1]
+    var options = model.after_each_push(drawing)
     rng.shuffle(edit options)
     subtle = options.find_where(next => {
-      not is_lost
-        and looks_lost(next, limits)
-        and solver.first_obvious_loss(level.cellar, [level.start, level_of(next).start]) is none
+      not is_lost and looks_lost(next, limits) and not is_obviously_fatal(drawing, next)
     })
 
     is_lost |= subtle is not none
@@ -90,6 +95,6 @@ test "once any position of a line looks lost by itself, playing on changes nothi
     moves = walking.moves_through(level.cellar, level.start, path[..pushes])
     expect review_line(level.cellar, level.start, moves, limits) == lost
     (stages, end) = replay(level.cellar, level.start, moves)
-    expect choices.after(level.cellar, stages, end.position, limits).fate.is_lost()
+    expect choices.after(level.cellar, stages, end, limits).fate.is_lost()
   }
 }

@@ -63,7 +63,7 @@ pub fn Search.state_count<n>(self) -> Int { @states.size }
 
 // Returns about how many states it could have stored in the time that it has taken. A short search
 // spends most of that on proofs, whose steps are slower on a larger bitboard.
-pub fn Search.work<n>(self) -> Int { @states.size + @lookout.book.effort() * n / 32 }
+pub fn Search.time_in_states<n>(self) -> Int { @states.size + @lookout.book.effort() * n / 32 }
 
 // Returns about how many of this level's states fit in so many bytes.
 pub fn Search.states_fitting<n>(self, bytes: Size) -> Int {

@@ -1,9 +1,8 @@
 // Analyzes a position, either all at once or as a job that can be paused.
 import ./analysis { Analysis }
-import ./board { AnyBoard, Board }
+import ./board { AnyBoard }
 import ./inquiry { Inquiry }
 import ./limits { Limits }
-import ./lookout { Lookout }
 import ./rules { Cellar, Position }
 
 // The cellar has to be a Level's, and the position one that can come up in that level.
@@ -11,29 +10,6 @@ pub fn analyze(cellar: Cellar, start: Position, limits: Limits) -> Analysis {
   claim if result.verdict is :solved(moves) { rules.is_solution(cellar, start, moves) }
 
   finish(begin(cellar, start, limits), cellar, start)
-}
-
-// Finds the first of some positions that's hopeless at a glance, and returns its index and its
-// analysis. Each has to be one push after the last.
-pub fn first_obvious_loss(cellar: Cellar, line: [Position]) -> (Int, Analysis)? {
-  claim if result is some((_, analysis)) { analysis.verdict is :hopeless(_) }
-
-  // This looks at so few states that the largest bitboard can serve for every level.
-  board = Board<64>(cellar)
-  var state = board.state(line[0]), at = 0
-  var lookout = Lookout.new(board)
-  var found = lookout.obstacle_in(state)
-  loop {
-    if found is some(obstacle) {
-      reason = lookout.reason_for(obstacle)
-      return (at, Analysis { verdict: :hopeless(reason), dead_squares: lookout.dead_squares() })
-    }
-
-    at += 1
-    before = replace(edit state, board.state(try line.get(at)))
-    landing = state.barrels.all().without(before.barrels.all()).lowest()
-    found = lookout.obstacle_after(state, landing)
-  }
 }
 
 // An analysis that's done, or else paused on a bitboard of one of these sizes.
