@@ -55,7 +55,7 @@ pub fn Fate.is_lost(self) -> Bool { self is :stranded | :hopeless }
 
 pub fn Fate.to_go(self) -> Int? {
   :solvable(solution) = self else return none
-  solution.count(move => move.is_push)
+  rules.push_count(solution)
 }
 
 // If the position's own search has reached the limit, its pushes may still settle it.
@@ -80,15 +80,12 @@ fn fate_given(choices: [Choice]) -> Fate {
 }
 
 pub fn Turn.rating(self, choice: Choice) -> Rating {
-  match choice.fate {
-    :solvable(solution) => {
-      to_go = solution.count(move => move.is_push)
-      if @fate.to_go() == to_go + 1 { :best(to_go) } else { :safe(to_go) }
-    }
-    :stranded => :dead_square
-    :hopeless => :fatal
-    :undecided => :undecided
+  if choice.fate.to_go() is some(to_go) {
+    return if @fate.to_go() == to_go + 1 { :best(to_go) } else { :safe(to_go) }
   }
+
+  if choice.fate is :stranded { return :dead_square }
+  if choice.fate.is_lost() { :fatal } else { :undecided }
 }
 
 pub fn Totals.add(edit self, turn: Turn) {

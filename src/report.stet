@@ -160,7 +160,7 @@ fn length_of(moves: [Move]) -> Text {
   "{pushes_in(moves)} and {counted(moves.size, "move", "moves")}"
 }
 
-fn pushes_in(moves: [Move]) -> Text { counted(moves.count(move => move.is_push), "push", "pushes") }
+fn pushes_in(moves: [Move]) -> Text { counted(rules.push_count(moves), "push", "pushes") }
 
 fn counted(count: Int, one: Str, many: Str) -> Text {
   "{count.with_commas()} {if count == 1 { one } else { many }}"

@@ -20,6 +20,8 @@ pub data Position { keeper: Point, barrels: Map<Point, Kind> }
 
 pub data Move { direction: Direction, is_push: Bool }
 
+pub fn push_count(moves: [Move]) -> Int { moves.count(move => move.is_push) }
+
 pub table Illegal | message: Str {
   into_wall       | "the keeper would walk into a wall"
   into_barrel     | "a barrel is in the way, and a push is written as a capital"

@@ -58,7 +58,7 @@ pub fn shorten<n>(
   limit: StateLimit?,
 ) -> List<Move>? {
   var sweep = Sweep.new(board, board.state(start), Gauge.new(board, cellar, start), limit)
-  for pushes in reverse 1..=solution.count(move => move.is_push) {
+  for pushes in reverse 1..=rules.push_count(solution) {
     if not sweep.advance(Budget { pushes, moves: solution.size }) { return none }
   }
 
