@@ -3,6 +3,17 @@ import ./rules { Kind, Move, Point, Position }
 
 pub type Verdict = solved(List<Move>) | hopeless(Reason) | undecided
 
+// A verdict without its details, which can also sum up several.
+pub type Outcome = solved | hopeless | undecided
+
+pub fn Verdict.outcome(self) -> Outcome {
+  match self {
+    :solved(_) => :solved
+    :hopeless(_) => :hopeless
+    :undecided => :undecided
+  }
+}
+
 pub type Reason = stranded(Point, Kind) | deadlocked(Deadlock) | unpairable | exhausted
 
 // Barrels that can never be cleared while the keeper is in this area.

@@ -1,6 +1,6 @@
 // Works out what each push that a player could make would cost.
 import parallel
-import ./analysis { Verdict }
+import ./analysis { Outcome, Verdict }
 import ./legal_pushes { Push }
 import ./limits { Limits }
 import ./review { Stage }
@@ -101,6 +101,10 @@ pub fn Totals.add(edit self, turn: Turn) {
   @has_undecided |= turn.fate is :undecided or @undecided > 0
   @is_lost = turn.fate.is_lost()
   if turn.followed is some(i) { @line.extend(turn.choices[i].push.moves) }
+}
+
+pub fn Totals.outcome(self) -> Outcome {
+  if @has_undecided { :undecided } else if @is_lost { :hopeless } else { :solved }
 }
 
 // Returns the turn at the end of a line. The stages and the end are those of `review.replay`.

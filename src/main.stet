@@ -3,7 +3,7 @@ import cli
 import io
 import parallel
 import system
-import ./analysis { Analysis, Verdict }
+import ./analysis { Analysis, Outcome }
 import ./choices { Totals, Turn }
 import ./levels { Level }
 import ./limits { Limits }
@@ -59,10 +59,10 @@ Choices is cli.Cli
 type Failure { message: Text }
 
 // With several levels, the highest code is returned.
-table exit_code(verdict: Verdict) -> u8 {
-  :solved(_)    => 0
-  :hopeless(..) => 1
-  :undecided    => 3
+table exit_code(outcome: Outcome) -> u8 {
+  :solved    => 0
+  :hopeless  => 1
+  :undecided => 3
 }
 
 // This writes at once, since the next search may take a while.
@@ -106,12 +106,12 @@ fn analyze_each(
 
 fn show_verdict(level: Level, analysis: Analysis) -> u8 {
   print(report.verdict(level.cellar, level.start, analysis))
-  exit_code(analysis.verdict)
+  exit_code(analysis.verdict.outcome())
 }
 
 fn show_solution(level: Level, analysis: Analysis, solve: Solve, limits: Limits) -> u8 {
   :solved(solution) = analysis.verdict else return show_verdict(level, analysis)
-  var shown = solution, code: u8 = 0
+  var shown = solution, code = exit_code(:solved)
   if not solve.par or solution.is_empty() {
     code = show_verdict(level, analysis)
   } else if par.find(level.cellar, level.start, solution, limits.states) is some(shortest) {
@@ -152,7 +152,7 @@ fn review_moves(chosen: [(Int, Level)], letters: Str, limits: Limits) -> u8 {
 
   print(report.heading(number, level))
   print(report.line_of_play(level.cellar, moves, found))
-  exit_code(found.analysis.verdict)
+  exit_code(found.analysis.verdict.outcome())
 }
 
 fn show_choices(chosen: [(Int, Level)], letters: Str, is_along: Bool, limits: Limits) -> u8 {
@@ -169,7 +169,7 @@ fn show_choices(chosen: [(Int, Level)], letters: Str, is_along: Bool, limits: Li
   }
 
   print("\n{report.totals(totals)}")
-  if totals.has_undecided { 3 } else if totals.is_lost { 1 } else { 0 }
+  exit_code(totals.outcome())
 }
 
 fn show_turn(level: Level, turn: Turn, edit totals: Totals) {
