@@ -5,12 +5,15 @@
 // One push lowers the bound by at most one, which the search relies on.
 import ./assignment { Assignment }
 import ./board { Barrels, Board, Push }
+import ./memory
 import ./rules { Kind }
 import ./squares { Squares }
 
 // The cost of a mark that a barrel can't get to. It's more than any sum of real distances, since a
 // board has fewer than 2^12 squares.
 const unreachable: u32 = 1 << 24
+
+const distance_bytes = memory.bytes_each(unreachable)
 
 pub type Bound<n> {
   // The squares from which a barrel might get to a mark. The other floor is dead.
@@ -44,7 +47,7 @@ pub fn Bound.new<n>(board: Board<n>) -> Bound<n> {
   Bound { live, mark_count, distances: Frozen.of(distances), assignment: Assignment(mark_count) }
 }
 
-pub fn Bound.shared_bytes<n>(self) -> Int { 4 * @distances.size }
+pub fn Bound.shared_bytes<n>(self) -> Int { distance_bytes * @distances.size }
 
 // Returns the bound, or none if the barrels can't each get to a different mark. It's quick to
 // measure the same barrels again.

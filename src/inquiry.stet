@@ -6,13 +6,11 @@ import ./deep/placement { Placement }
 import ./deep/plan { Plan }
 import ./deep/scout
 import ./limits { Limits }
+import ./memory
 import ./rules { Cellar, Position }
 import ./search { Search, StateLimit }
 import ./traps
 import ./walking
-
-// How much memory the states may take, if their number isn't limited.
-const default_bytes = 1_000_000_000
 
 // The plain search goes first. If the deep one takes over, it goes on with the same lookout.
 pub type Inquiry<n> {
@@ -27,7 +25,7 @@ pub type Inquiry<n> {
 
 pub fn Inquiry.new<n>(board: Board<n>, start: Position, limits: Limits) -> Inquiry<n> {
   plain = Search.new(board, board.state(start))
-  limit = limits.states else plain.states_fitting(default_bytes)
+  limit = limits.states else plain.states_fitting(memory.solution_budget)
   Inquiry { plain, limit, traps: limits.traps, handover: limits.tuning.handover }
 }
 

@@ -7,6 +7,7 @@
 import ./board { Board, Push, State }
 import ./frontier { Entry, Errand, Frontier }
 import ./lookout { Lookout, Obstacle }
+import ./memory
 import ./packing { Packing }
 import ./rules { Position }
 import ./squares { Squares }
@@ -67,7 +68,7 @@ pub fn Search.time_in_states<n>(self) -> Int { @states.size + @lookout.book.effo
 
 // Returns about how many of this level's states fit in so many bytes.
 pub fn Search.states_fitting<n>(self, bytes: Size) -> Int {
-  bytes / (8 * @packing.key_words + overhead_bytes)
+  bytes / (memory.word_bytes * @packing.key_words + overhead_bytes)
 }
 
 // Returns none once it has more than `pause` states, and can then be run again.

@@ -4,11 +4,13 @@
 // route. A hash table with open addressing finds them. Its slots have only 32 bits: the low ones
 // hold the state's id plus one, and whichever are left hold part of the hash, so that a probe
 // seldom has to read another state's record.
+import ./memory
 
 // With more states than this, the table would need more slots than 32 bits can number.
 pub const max_states = 3_000_000_000
 
 const empty: u32 = 0
+const slot_bytes = memory.bytes_each(empty)
 const initial_slots = 16
 const prefetch_distance = 16
 
@@ -29,7 +31,9 @@ pub fn StateTable.new(key_words: Size) -> StateTable {
   StateTable { key_words, records: [], slots: List.filled(initial_slots, empty), size: 0 }
 }
 
-pub fn StateTable.bytes(self) -> Int { 8 * @records.size + 4 * @slots.size }
+pub fn StateTable.bytes(self) -> Int {
+  memory.word_bytes * @records.size + slot_bytes * @slots.size
+}
 
 // Mixes words into a hash. The factor is 2^64 over the golden ratio.
 pub inline fn hash(words: [u64], seed: u64 = 1) -> u64 {

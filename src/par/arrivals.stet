@@ -3,13 +3,17 @@
 // States that are only a walk apart count as one. But that walk costs moves, so a par has to know
 // where each push into a state left the keeper, and how many moves it had taken by then.
 import /src/board { Layout }
+import /src/memory
 import /src/squares { Squares }
 import /src/state_table { StateId }
 
-// `before` is the arrival that this one went on from, by its place among those of a push earlier.
-pub data Arrival { state: StateId, keeper: u32, moves: u32, before: u32 }
+// An arrival's index among those that have as many pushes.
+pub type Place = u32
 
-const arrival_bytes = 16
+// `before` is the arrival that this one went on from, a push earlier.
+pub data Arrival { state: StateId, keeper: u32, moves: u32, before: Place }
+
+const arrival_bytes = memory.bytes_each(Arrival { state: 0, keeper: 0, moves: 0, before: 0 })
 
 // The fewest moves that get the keeper to a square, and the index of the arrival that they follow.
 pub data Approach { moves: u32, arrival: u32 }
@@ -61,9 +65,8 @@ pub inline fn Walker.approach(self, square: Int) -> Approach { @approaches[squar
 // Returns the most memory that the layers will take while another of this size is added, the dead
 // ends are dropped, and it's sorted.
 pub fn peak_bytes(layers: [List<Arrival>], added: Size) -> Int {
-  // Dropping takes a flag, a place and perhaps a copy for each arrival of the last layer. Sorting
-  // takes a copy of the new one.
-  scratch = max((5 + arrival_bytes) * layers[layers.size - 1].size, arrival_bytes * added)
+  // Sorting takes a copy of the new layer.
+  scratch = max(dropping_bytes * layers[layers.size - 1].size, arrival_bytes * added)
   arrival_bytes * (layers.sum(layer => layer.size) + added) + scratch
 }
 
@@ -76,14 +79,17 @@ pub fn drop_dead_ends(edit layers: [List<Arrival>]) {
   }
 }
 
+// For each earlier arrival, `keep_used` takes a flag, a place and perhaps a copy.
+const dropping_bytes = memory.bytes_each(false) + memory.bytes_each(Place(0)) + arrival_bytes
+
 // Returns whether any were dropped.
 fn keep_used(edit earlier: List<Arrival>, edit later: [Arrival]) -> Bool {
   var is_used = List.filled(earlier.size, false)
   for arrival in later { is_used[arrival.before] = true }
 
-  var kept = List<Arrival>(), places = List.filled(earlier.size, u32(0))
+  var kept = List<Arrival>(), places = List.filled(earlier.size, Place(0))
   for at, arrival in earlier {
-    places[at] = u32(kept.size)
+    places[at] = Place(kept.size)
     if is_used[at] { kept.push(arrival) }
   }
 

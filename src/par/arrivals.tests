@@ -65,3 +65,10 @@ test "dropping dead ends keeps every trail, and nothing else" (seed: u64) {
     expect trimmed.sum(kept => kept.size) == Set.of(trails(whole).flat_map(trail => trail)).size
   }
 }
+
+test "the peak counts every arrival, and the scratch of dropping or else of sorting" {
+  arrival = Arrival { state: 0, keeper: 0, moves: 0, before: 0 }
+  layers: List<List<Arrival>> = [[arrival], List.filled(100, arrival)]
+  expect peak_bytes(layers, 10) == 16 * 111 + 21 * 100
+  expect peak_bytes(layers, 1000) == 16 * 1101 + 16 * 1000
+}

@@ -1,5 +1,6 @@
 // Lists the pushes that might still be part of a par.
 import /src/board { Board, State }
+import /src/memory
 import /src/packing { Packing }
 import /src/state_table { StateTable }
 import ./arrivals { Arrival, Walker }
@@ -10,6 +11,8 @@ pub data Budget { pushes: Int, moves: Int }
 
 // An arrival whose state hasn't been looked up yet.
 pub data Offer { keeper: u32, moves: u32, before: u32 }
+
+const offer_bytes = memory.bytes_each(Offer { keeper: 0, moves: 0, before: 0 })
 
 pub type Expander<n> {
   pub readonly offers: List<Offer> = [],
@@ -32,7 +35,9 @@ pub inline fn Expander.key<n>(self, offer: Int) -> [u64] {
 }
 
 // Returns the memory of its offers.
-pub fn Expander.bytes<n>(self) -> Int { 12 * @offers.size + 8 * @keys.size }
+pub fn Expander.bytes<n>(self) -> Int {
+  offer_bytes * @offers.size + memory.word_bytes * @keys.size
+}
 
 // Expands each state whose first arrival is in `start..end`. The layer has to be in order of state,
 // and then of moves.

@@ -5,6 +5,7 @@
 // time that it's expanded, and so that's done only once.
 import parallel
 import /src/board { Board, State }
+import /src/memory
 import /src/packing { Packing }
 import /src/rules { Cellar, Move, Position }
 import /src/search { StateLimit }
@@ -14,11 +15,8 @@ import ./arrivals { Arrival }
 import ./expander { Budget, Expander }
 import ./gauge { Gauge }
 
-// How much memory the search may take, if its states aren't limited.
-const default_bytes = 1_500_000_000
-
-// This much of it is left for what isn't counted, such as the chart, and memory that has been freed
-// but not given back.
+// This much of its budget is left for what isn't counted, such as the chart, and memory that has
+// been freed but not given back.
 const spare_bytes = 150_000_000
 
 // A state usually takes less than this beside its key, most of it for its arrivals.
@@ -70,12 +68,13 @@ fn Sweep.new<n>(board: Board<n>, start: State<n>, gauge: Gauge<n>, limit: StateL
   var states = StateTable(packing.key_words), key = List<u64>()
   packing.pack(board.normalize(start), edit key)
   state = states.add(key, Route { parent: 0, pushes: 0 })
+  state_bytes = memory.word_bytes * packing.key_words + overhead_bytes
   Sweep {
     packing,
     states,
-    limit: limit else (default_bytes / (8 * packing.key_words + overhead_bytes)),
+    limit: limit else (memory.par_budget / state_bytes),
     max_bytes: if limit is none {
-      default_bytes - spare_bytes - gauge.shared_bytes()
+      memory.par_budget - spare_bytes - gauge.shared_bytes()
     } else {
       none
     },
