@@ -73,7 +73,7 @@ pub fn Bound.measure_after<n>(edit self, push: Push) -> Int? {
 pub fn Bound.idle_barrels<n>(edit self, barrels: Barrels<n>) -> Squares<n> {
   _ = @measure(barrels)
   var idle = Squares<n>()
-  for start in @assignment.fixed_free_rows(@distances) { idle.add(start / @mark_count / 2) }
+  for start in @assignment.fixed_free_rows(@distances) { idle.add(square_of(start, @mark_count)) }
   idle
 }
 
@@ -83,9 +83,13 @@ fn if_reachable(total: Int) -> Int? {
 
 inline fn Bound.row<n>(self, square: Int, kind: Kind) -> Int { row(square, kind, @mark_count) }
 
+// Returns where a barrel's row starts in `distances`.
 inline fn row(square: Int, kind: Kind, mark_count: Size) -> Int {
   (2 * square + Int(kind is :lying)) * mark_count
 }
+
+// Undoes `row`, but for the kind.
+fn square_of(start: Int, mark_count: Size) -> Int { start / mark_count / 2 }
 
 // Returns the fewest pushes from each square to the mark, by pulling a barrel away from it.
 fn pushes_to<n>(board: Board<n>, mark: Int, kind: Kind) -> List<u32> {

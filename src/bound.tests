@@ -65,3 +65,8 @@ test "no push of an idle barrel lowers the bound, and if none rolls, each raises
     }
   })
 }
+
+test "a row leads back to its square" (square: u16, kind: Kind, mark_count: u16) {
+  count = Int(mark_count) + 1
+  expect square_of(row(square, kind, count), count) == square
+}
