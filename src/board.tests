@@ -1,5 +1,4 @@
-import ./helpers { level_of }
-import ./levels
+import ./helpers { drawing_of, level_of }
 import ./model
 
 test "the pushes are those that the model finds" (seed: u64) {
@@ -10,7 +9,7 @@ test "the pushes are those that the model finds" (seed: u64) {
   var results = List<Text>()
   board.each_push(state.barrels, board.reach(state), push => {
     next = state.after(push)
-    results.push(levels.draw(level.cellar, board.position(next)).join("\n"))
+    results.push(drawing_of(level.cellar, board.position(next)))
   })
 
   expect results.sorted() == model.after_each_push(drawing).sorted()
@@ -24,7 +23,7 @@ test "two states become equal exactly when a walk joins them" (seed: u64) {
   walks = Set.of(model.after_each_walk(drawing))
   board.floor.without(state.barrels.all()).each(keeper => {
     other = State { ..state, keeper }
-    is_a_walk_away = walks.has(levels.draw(level.cellar, board.position(other)).join("\n"))
+    is_a_walk_away = walks.has(drawing_of(level.cellar, board.position(other)))
     expect (board.normalize(other) == board.normalize(state)) == is_a_walk_away
   })
 }

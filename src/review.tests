@@ -1,7 +1,6 @@
 import random
 import ./choices
-import ./helpers { level_of }
-import ./levels
+import ./helpers { drawing_of, level_of }
 import ./limits { Tuning }
 import ./model
 import ./notation
@@ -23,8 +22,7 @@ test "the fatal push is the first after which the model finds no solution" (seed
   fewest = model.solve_everything(line[0])
   fatal = line.find_where(drawing => fewest.get(drawing) is some(none))
   expect (review.analysis.verdict is :hopeless(_)) == (fatal is not none)
-  expect levels.draw(level.cellar, review.stage.position).join("\n")
-    == line[fatal else (line.size - 1)]
+  expect drawing_of(level.cellar, review.stage.position) == line[fatal else (line.size - 1)]
   if fatal is some(push) {
     some((_, :solved(rescue))) = review.before else panic("no way out was given")
     expect model.is_solved_by(line[push - 1], notation.format(rescue))
@@ -41,7 +39,7 @@ test "playing on never changes the review of a lost line, even with no room to s
   for trap in solver.analyze(level.cellar, level.start, Limits { states: 300, traps: 30 }).traps {
     lost = review_line(level.cellar, level.start, trap.way_in, limits)
     if lost.analysis.verdict is not :hopeless(_) { continue }
-    for drawing in model.after_each_push(levels.draw(level.cellar, trap.position).join("\n")) {
+    for drawing in model.after_each_push(drawing_of(level.cellar, trap.position)) {
       onward = walking.moves_through(level.cellar, trap.position, [level_of(drawing).start])
       expect review_line(level.cellar, level.start, trap.way_in + onward, limits) == lost
     }

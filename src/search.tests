@@ -1,5 +1,4 @@
-import ./helpers { level_of }
-import ./levels
+import ./helpers { drawing_of, level_of }
 import ./model
 
 pub fn run<n>(edit search: Search<n>, limit: StateLimit) -> Ending {
@@ -36,7 +35,7 @@ test "no two stored states are only a walk apart" (seed: u64) {
   var search = search_of(drawing), covered = Set<Text>()
   _ = run(edit search, 100)
   for id in 0..search.state_count() {
-    stored = levels.draw(cellar, search.lookout.board.position(search.state(u32(id)))).join("\n")
+    stored = drawing_of(cellar, search.lookout.board.position(search.state(u32(id))))
     expect not covered.has(stored)
     covered.extend(model.after_each_walk(stored))
   }

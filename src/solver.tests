@@ -1,7 +1,6 @@
 import random
 import ./deep/plan { Plan }
-import ./helpers { level_of, long_haul }
-import ./levels
+import ./helpers { drawing_of, level_of, long_haul }
 import ./limits { Tuning }
 import ./model
 import ./notation
@@ -63,7 +62,7 @@ test "the way into each trap is legal, and ends in a position that the model can
     for move in trap.way_in { position.play(level.cellar, move) }
     expect position == trap.position and trap.deadlock.keeper_area.has(position.keeper)
     expect trap.deadlock.barrels.all((point, kind) => position.barrels.get(point) == kind)
-    expect model.fewest_pushes(levels.draw(level.cellar, position).join("\n")) is none
+    expect model.fewest_pushes(drawing_of(level.cellar, position)) is none
   }
 }
 

@@ -1,7 +1,7 @@
-import /src/helpers { level_of }
+import /src/helpers { level_of, plan_of }
 
 test "two barrels can divide a floor that neither does alone" {
-  plan = Plan.of(level_of("#####\n#@* #\n# * #\n#####").cellar) else panic("it doesn't fit")
+  plan = plan_of(level_of("#####\n#@* #\n# * #\n#####").cellar)
   areas = Areas(plan)
   (left, below, right) = (plan.cell(0), plan.cell(3), plan.cell(2))
   expect areas.around(1, 1, left) == areas.around(1, 1, right)

@@ -2,20 +2,19 @@
 import random
 import /src/board { Board }
 import /src/bound { Bound }
-import /src/helpers { level_of }
+import /src/helpers { chart_if_any, level_of }
 import /src/model
-import ./chart { Chart }
 import ./outlook { Outlook }
 import ./placement { Placement }
-import ./plan { BarrelCount, Plan }
+import ./plan { BarrelCount }
 import ./pushes { Scene }
 import ./subgame
 
 // Returns the name of a bound that rules out the rest of the line, at some point on it.
 fn broken_bound(line: [Text]) -> Str? {
   level = level_of(line[0])
-  plan = Plan.of(level.cellar) else panic("it doesn't fit")
-  chart = Chart.of(plan, Placement.of(plan, level.start)) else return "chart"
+  chart = chart_if_any(line[0]) else return "chart"
+  plan = chart.plan
   board = Board<12>(level.cellar)
   var plain = Bound.new(board), outlook = Outlook(chart), rests = [[i16(0); 16]; 16]
   for done, drawing in line {

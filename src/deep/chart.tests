@@ -1,11 +1,5 @@
-import /src/helpers { level_of }
+import /src/helpers { chart_if_any, chart_of, level_of }
 import /src/model
-
-fn chart_of(drawing: Str) -> Chart? {
-  level = level_of(drawing)
-  plan = Plan.of(level.cellar) else panic("it doesn't fit")
-  Chart.of(plan, Placement.of(plan, level.start))
-}
 
 // Returns the bounds from single barrels and from pairs.
 fn bounds(chart: Chart, drawing: Str) -> (Int, Int)? {
@@ -14,7 +8,7 @@ fn bounds(chart: Chart, drawing: Str) -> (Int, Int)? {
   (pairing.total, try chart.pairs.bound(chart.plan, chart.areas, placement, pairing))
 }
 
-fn bounds_at_start(drawing: Str) -> (Int, Int)? { bounds(try chart_of(drawing), drawing) }
+fn bounds_at_start(drawing: Str) -> (Int, Int)? { bounds(try chart_if_any(drawing), drawing) }
 
 test "a roll can't end where its backstop would be stuck" {
   (wall, empty, rolling, helper) = ("#########", "#       #", "#@o  .  #", "#     * #")
@@ -35,7 +29,7 @@ test "a barrel that has to make way for the keeper costs two more pushes" {
 
 test "no bound is above the pushes that the model needs, in any position" (seed: u64) {
   drawing = model.solvable_level(seed, 5, 4, 3 + Int(seed % 2))
-  chart = chart_of(drawing) else panic("a solvable level has no chart")
+  chart = chart_of(drawing)
   for position, fewest in model.solve_everything(drawing) {
     pushes = fewest else continue
     (singly, in_pairs) = bounds(chart, position) else panic("a solvable position has no bound")

@@ -1,12 +1,11 @@
 import /src/board { Board }
-import /src/helpers { level_of }
-import /src/levels
+import /src/helpers { drawing_of, level_of, plan_of }
 import /src/model
 import /src/search { Search }
 
 fn search_of(drawing: Str, limit: Int = 1_000_000) -> DeepSearch? {
   level = level_of(drawing)
-  plan = Plan.of(level.cellar) else panic("it doesn't fit")
+  plan = plan_of(level.cellar)
   DeepSearch.of(plan, Placement.of(plan, level.start), limit)
 }
 
@@ -58,7 +57,7 @@ test "no two stored states are only a walk apart" (seed: u64) {
   var deep = search_of(drawing, 100) else panic("it's hopeless"), covered = Set<Text>()
   _ = deep.finish()
   for link in deep.shards.flat_map(shard => shard.links) {
-    stored = levels.draw(cellar, deep.tree.placement(link).position(deep.chart.plan)).join("\n")
+    stored = drawing_of(cellar, deep.tree.placement(link).position(deep.chart.plan))
     expect not covered.has(stored)
     covered.extend(model.after_each_walk(stored))
   }

@@ -1,11 +1,11 @@
 import /src/board { Board }
 import /src/bound { Bound }
-import /src/helpers { level_of }
+import /src/helpers { level_of, plan_of }
 import /src/model
 
 fn total_of(drawing: Str) -> Int? {
   level = level_of(drawing)
-  plan = Plan.of(level.cellar) else panic("it doesn't fit")
+  plan = plan_of(level.cellar)
   distances = Distances(plan, Areas(plan), [plan.floor; 4])
   distances.pair_up(plan, Placement.of(plan, level.start))?.total
 }

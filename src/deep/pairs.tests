@@ -1,5 +1,5 @@
 import random
-import /src/helpers { level_of }
+import /src/helpers { level_of, plan_of }
 
 // The most that some games can cost together, if no barrel is in two. It tries every choice.
 fn costliest(barrels: [Int], costs: [List<Int>]) -> Int {
@@ -15,7 +15,7 @@ fn costliest(barrels: [Int], costs: [List<Int>]) -> Int {
 
 test "no barrel counts in two pairs, however many it clashes with" (seed: u64) {
   level = level_of("#########\n#@******#\n#########")
-  plan = Plan.of(level.cellar) else panic("it doesn't fit")
+  plan = plan_of(level.cellar)
   (areas, placement) = (Areas(plan), Placement.of(plan, level.start))
 
   // Alone, the barrels cost nothing.

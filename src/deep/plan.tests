@@ -1,4 +1,4 @@
-import /src/helpers { level_of }
+import /src/helpers { level_of, plan_of }
 import /src/model
 
 fn fits(width: Size, height: Size, barrel_count: Size) -> Bool {
@@ -17,7 +17,7 @@ test "a level has a plan if it fits either way up" {
 test "spots, cells and points name the same squares" (seed: u64) {
   (width, height) = each((17, 4), (4, 17))
   cellar = level_of(model.solvable_level(seed, width, height, 3)).cellar
-  plan = Plan.of(cellar) else panic("it doesn't fit")
+  plan = plan_of(cellar)
   expect Set.of(plan.points) == cellar.floor
   for spot in 0..plan.points.size { expect plan.spot(plan.cell(u8(spot))) == spot }
   expect Set.of(List.filled_by(3, lane => plan.points[plan.spot(plan.mark(lane))])) == cellar.marks

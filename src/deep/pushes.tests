@@ -1,5 +1,4 @@
-import /src/helpers { level_of }
-import /src/levels
+import /src/helpers { drawing_of, level_of, plan_of }
 import /src/model
 
 fn successors(plan: Plan, placement: Placement) -> List<(Push, Placement)> {
@@ -17,9 +16,9 @@ fn successors(plan: Plan, placement: Placement) -> List<(Push, Placement)> {
 test "the pushes are the model's, and leave the keeper on the first square in reach" (seed: u64) {
   drawing = model.solvable_level(seed, 9, 7, 16)
   level = level_of(drawing)
-  plan = Plan.of(level.cellar) else panic("it doesn't fit")
+  plan = plan_of(level.cellar)
   drawings = successors(plan, Placement.of(plan, level.start))
-    .map(((_, next)) => levels.draw(level.cellar, next.position(plan)).join("\n"))
+    .map(((_, next)) => drawing_of(level.cellar, next.position(plan)))
   expected = model.after_each_push(drawing).filter_map(next => {
     model.after_each_walk(next).get(try model.walkable(next).find_min_by(at => at))
   })
@@ -29,7 +28,7 @@ test "the pushes are the model's, and leave the keeper on the first square in re
 
 test "a push is left out only if making it first leads to the same state" (seed: u64) {
   level = level_of(model.solvable_level(seed, 7, 6, 7))
-  plan = Plan.of(level.cellar) else panic("it doesn't fit")
+  plan = plan_of(level.cellar)
   firsts = successors(plan, Placement.of(plan, level.start))
   for (first, middle) in firsts {
     last = LastPush(Scene(plan, middle), Push.between(first.tilt, first.from, first.to))

@@ -1,13 +1,12 @@
 import /src/board { Board }
-import /src/helpers { level_of }
+import /src/helpers { level_of, plan_of }
 import /src/model
 import ./placement { Placement }
-import ./plan { Plan }
 
 test "each pattern is learned from a position that matches it, and no answer changes" (seed: u64) {
   drawing = model.with_a_mark_moved(model.solvable_level(seed, 4, 5, 4), seed)
   level = level_of(drawing)
-  plan = Plan.of(level.cellar) else panic("it doesn't fit")
+  plan = plan_of(level.cellar)
   board = Board<1>(level.cellar)
   var lookout = Lookout.new(board)
   if lookout.obstacle_in(board.state(level.start)) is not none { return }

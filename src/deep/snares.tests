@@ -1,5 +1,5 @@
 import /src/board { Board }
-import /src/helpers { level_of }
+import /src/helpers { level_of, plan_of }
 import /src/model
 import /src/search { Search }
 import ./placement { Placement }
@@ -9,7 +9,7 @@ test "a push is caught exactly when the pattern book would catch it" (seed: u64)
   small = model.solvable_level(seed, 4, 4, 4)
   drawing = if each(false, true) { model.in_far_corner(small, 6, 17, 1) } else { small }
   level = level_of(drawing)
-  plan = Plan.of(level.cellar) else panic("it doesn't fit")
+  plan = plan_of(level.cellar)
   board = Board<2>(level.cellar)
   var plain = Search.new(board, board.state(level.start)), snares = Snares()
   while search.run(edit plain, 1_000_000) is :found(_) {}
