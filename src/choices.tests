@@ -1,22 +1,16 @@
 import random
-import ./helpers { drawing_of, level_of }
+import ./helpers { drawing_of, level_of, moves_along, random_line }
 import ./levels { Level }
 import ./limits { Tuning }
 import ./model
 import ./notation
-import ./walking
 
 // Returns a level, which may have no solution, and the moves of a few random pushes in it.
 fn random_play(seed: u64) -> (Level, List<Move>) {
-  var rng = random.new(seed), line: List<Text> = [model.solvable_level(seed, 5, 4, 3)]
-  if rng.chance(0.1) { line[0] = model.with_a_mark_moved(line[0], seed) }
-  for _ in 0..rng.below(4) {
-    line.push(rng.choice(model.after_each_push(line[line.size - 1])) else break)
-  }
-
-  level = level_of(line[0])
-  path = line[1..].map(drawing => level_of(drawing).start)
-  (level, walking.moves_through(level.cellar, level.start, path))
+  var rng = random.new(seed), start = model.solvable_level(seed, 5, 4, 3)
+  if rng.chance(0.1) { start = model.with_a_mark_moved(start, seed) }
+  pushes = rng.below(4)
+  (level_of(start), moves_along(random_line(edit rng, start, pushes)))
 }
 
 // Compares a turn with the model. Under a low limit, anything but a dead square may be undecided.

@@ -1,8 +1,11 @@
+import random
 import ./deep/chart { Chart }
 import ./deep/placement { Placement }
 import ./deep/plan { Plan }
 import ./levels { Level }
-import ./rules { Cellar, Position }
+import ./model
+import ./rules { Cellar, Move, Position }
+import ./walking
 
 pub fn level_of(drawing: Str) -> Level {
   [level] = levels.parse(drawing) else panic("expected one level")
@@ -11,6 +14,23 @@ pub fn level_of(drawing: Str) -> Level {
 
 pub fn drawing_of(cellar: Cellar, position: Position) -> Text {
   levels.draw(cellar, position).join("\n")
+}
+
+// Returns the drawing at the start and after each of so many random pushes, or of all there are.
+pub fn random_line(edit rng: random.Rng, start: Str, pushes: Int) -> List<Text> {
+  var line: List<Text> = [start]
+  for _ in 0..pushes {
+    line.push(rng.choice(model.after_each_push(line[line.size - 1])) else break)
+  }
+
+  line
+}
+
+// Returns moves that go through the drawings, each of which has to be one push after the last.
+pub fn moves_along(line: [Text]) -> List<Move> {
+  level = level_of(line[0])
+  path = line[1..].map(drawing => level_of(drawing).start)
+  walking.moves_through(level.cellar, level.start, path)
 }
 
 pub fn plan_of(cellar: Cellar) -> Plan { Plan.of(cellar) else panic("it doesn't fit") }

@@ -1,6 +1,6 @@
 import random
 import ./choices
-import ./helpers { drawing_of, level_of }
+import ./helpers { drawing_of, level_of, moves_along, random_line }
 import ./limits { Tuning }
 import ./model
 import ./notation
@@ -8,14 +8,10 @@ import ./report
 import ./walking
 
 test "the fatal push is the first after which the model finds no solution" (seed: u64) {
-  var rng = random.new(seed), line: List<Text> = [model.solvable_level(seed, 5, 4, 3)]
-  for _ in 0..rng.below(20) {
-    line.push(rng.choice(model.after_each_push(line[line.size - 1])) else break)
-  }
-
-  level = level_of(line[0])
-  path = line[1..].map(drawing => level_of(drawing).start)
-  moves = walking.moves_through(level.cellar, level.start, path)
+  var rng = random.new(seed)
+  pushes = rng.below(20)
+  line = random_line(edit rng, model.solvable_level(seed, 5, 4, 3), pushes)
+  (level, moves) = (level_of(line[0]), moves_along(line))
   limits = Limits { states: 1_000_000, tuning: Tuning { handover: each(1, 1_000_000) } }
   review = review_line(level.cellar, level.start, moves, limits)
 
@@ -53,7 +49,7 @@ fn looks_lost(drawing: Str, limits: Limits) -> Bool {
 
 fn is_obviously_fatal(drawing: Str, next: Str) -> Bool {
   level = level_of(drawing)
-  moves = walking.moves_through(level.cellar, level.start, [level_of(next).start])
+  moves = moves_along([drawing, next])
   (stages, _) = replay(level.cellar, level.start, moves) catch _ { panic("the push is illegal") }
   first_obvious_loss(level.cellar, stages) is not none
 }
@@ -84,13 +80,11 @@ test "once any position of a line looks lost by itself, playing on changes nothi
   limits = Limits { states: 1 }
   line = sly_game(seed, limits)
   level = level_of(line[0])
-  path = line[1..].map(drawing => level_of(drawing).start)
   first = line.find_where(drawing => looks_lost(drawing, limits)) else return
-  short = walking.moves_through(level.cellar, level.start, path[..first])
-  lost = review_line(level.cellar, level.start, short, limits)
+  lost = review_line(level.cellar, level.start, moves_along(line[..=first]), limits)
   expect lost.analysis.verdict is :hopeless(_)
-  for pushes in first + 1..=path.size {
-    moves = walking.moves_through(level.cellar, level.start, path[..pushes])
+  for pushes in first + 1..line.size {
+    moves = moves_along(line[..=pushes])
     expect review_line(level.cellar, level.start, moves, limits) == lost
     (stages, end) = replay(level.cellar, level.start, moves)
     expect choices.after(level.cellar, stages, end, limits).fate.is_lost()

@@ -5,14 +5,17 @@ pub fn run<n>(edit search: Search<n>, limit: StateLimit) -> Ending {
   search.run_until(limit, limit) else panic("the search passed its limit")
 }
 
-fn search_of(drawing: Str) -> Search<1> {
+fn search_on<n>(drawing: Str) -> Search<n> {
   level = level_of(drawing)
-  board = Board<1>(level.cellar)
+  board = Board<n>(level.cellar)
   Search.new(board, board.state(level.start))
 }
 
-fn fewest_pushes(drawing: Str) -> Int? {
-  var search = search_of(drawing)
+fn search_of(drawing: Str) -> Search<1> { search_on<1>(drawing) }
+
+// The level has to fit a bitboard of n words.
+pub fn fewest_pushes<n>(drawing: Str) -> Int? {
+  var search = search_on<n>(drawing)
   match run(edit search, 1_000_000) {
     :found(id) => search.path_to(id).size
     :exhausted => none
@@ -26,7 +29,7 @@ test "it needs as few pushes as the model, and fails only when that does" (
 ) {
   var drawing = model.solvable_level(seed, 5, 4, 3)
   if is_altered { drawing = model.with_a_mark_moved(drawing, seed) }
-  expect fewest_pushes(drawing) == model.fewest_pushes(drawing)
+  expect fewest_pushes<1>(drawing) == model.fewest_pushes(drawing)
 }
 
 test "no two stored states are only a walk apart" (seed: u64) {

@@ -1,7 +1,6 @@
-import /src/board { Board }
 import /src/helpers { drawing_of, level_of, plan_of }
 import /src/model
-import /src/search { Search }
+import /src/search
 
 fn search_of(drawing: Str, limit: Int = 1_000_000) -> DeepSearch? {
   level = level_of(drawing)
@@ -24,17 +23,6 @@ fn fewest_pushes(drawing: Str) -> Int? {
   }
 }
 
-fn plain_fewest_pushes(drawing: Str) -> Int? {
-  level = level_of(drawing)
-  board = Board<2>(level.cellar)
-  var plain = Search.new(board, board.state(level.start))
-  match search.run(edit plain, 1_000_000) {
-    :found(id) => plain.path_to(id).size
-    :exhausted => none
-    :over_limit => panic("too many states")
-  }
-}
-
 test "it needs as few pushes as the model, and fails only when that does" (
   seed: u64,
   is_altered: Bool,
@@ -48,7 +36,7 @@ test "it agrees with the plain search on larger levels" (seed: u64, is_altered: 
   (width, height, barrel_count) = each((7, 6, 4), (5, 5, 6), (3, 17, 3))
   var drawing = model.solvable_level(seed, width, height, barrel_count)
   if is_altered { drawing = model.with_a_mark_moved(drawing, seed) }
-  expect fewest_pushes(drawing) == plain_fewest_pushes(drawing)
+  expect fewest_pushes(drawing) == search.fewest_pushes<2>(drawing)
 }
 
 test "no two stored states are only a walk apart" (seed: u64) {
@@ -72,5 +60,5 @@ test "it stops when one more state would pass its limit" {
 
 test "it agrees with the plain search when every lane has a barrel" (seed: u64) {
   drawing = model.solvable_level(seed, 7, 6, plan.max_barrels)
-  expect fewest_pushes(drawing) == plain_fewest_pushes(drawing)
+  expect fewest_pushes(drawing) == search.fewest_pushes<2>(drawing)
 }
