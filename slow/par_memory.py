@@ -3,7 +3,11 @@
 
 Each has to stay within the 1.5 GB that the help promises. They take about ten minutes in all.
 """
-import os, subprocess, sys
+import pathlib, sys
+
+sys.path.insert(0, str(pathlib.Path(__file__).parent / "../test"))
+from harness import walled
+from par import PROMISED_BYTES, UNDECIDED, par
 
 
 def grid(across, down, right, below, gap=1, idle=0):
@@ -20,8 +24,7 @@ def grid(across, down, right, below, gap=1, idle=0):
             rows[y][x], rows[y + below][x + right] = "$", "."
 
     rows += ["#" * width] + ["*" * width] * idle if idle else []
-    edge = "#" * (width + 2)
-    return "\n".join([edge] + [f"#{''.join(row)}#" for row in rows] + [edge])
+    return walled(["".join(row) for row in rows], width)
 
 
 SHAPES = [
@@ -30,18 +33,9 @@ SHAPES = [
     (60, 1, 0, 1, 0), (60, 5, 0, 1, 0), (26, 1, 0, 1, 0, 1),
 ]
 
-over = []
 for shape in SHAPES:
-    command = [os.environ["PROGRAM"], "solve", "-", "--par"]
-    process = subprocess.Popen(command, stdin=subprocess.PIPE, stdout=subprocess.PIPE, text=True)
-    process.stdin.write(grid(*shape))
-    process.stdin.close()
-    output = process.stdout.read()
-    peak = os.wait4(process.pid, 0)[2].ru_maxrss * (1 if sys.platform == "darwin" else 1024)
-    assert "Par is " in output or "Par undecided" in output, (shape, output)
-    assert "Par is " in output or shape != (23, 1, 0, 1, 0), "the longest row that fits got no par"
-    print(shape, "par" if "Par is " in output else "no par", f"{peak / 1e9:.2f} GB", flush=True)
-    if peak > 1_500_000_000:
-        over.append(shape)
-
-assert not over, over
+    done = par(grid(*shape), codes=[0, 3], max_bytes=PROMISED_BYTES)
+    has_par = done.lines[0].startswith("Par is ")
+    assert has_par or done.lines[-1] == UNDECIDED, (shape, done)
+    assert has_par or shape != (23, 1, 0, 1, 0), "the longest row that fits got no par"
+    print(shape, "par" if has_par else "no par", f"{done.peak_bytes / 1e9:.2f} GB", flush=True)

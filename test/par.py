@@ -1,47 +1,46 @@
 #!/usr/bin/env python3
 """Runs solve --par in the built program, $PROGRAM, for what takes real levels, cores and memory."""
-import os, pathlib, resource, subprocess, sys
+from harness import WORKBOOK, check_replays, run, walled
 
-WORKBOOK = (pathlib.Path(__file__).parent / "../levels/workbook.txt").read_text().split("\n\n")
+LEVELS = WORKBOOK.split("\n\n")
+UNDECIDED = "Par undecided. Try a higher --max-states."
+
+# The help promises the first of these. The second is for a par of up to two million states.
+PROMISED_BYTES = 1_500_000_000
+MODEST_BYTES = 450_000_000
 
 
-def run(level, command, *arguments, code=0, env=None):
-    """Returns the lines under the level's heading."""
-    command = [os.environ["PROGRAM"], command, "-", *arguments]
-    done = subprocess.run(command, input=level, capture_output=True, text=True, env=env)
-    assert done.returncode == code, done
-    return done.stdout.splitlines()[1:]
+def par(level, *arguments, max_bytes=MODEST_BYTES, **options):
+    """Runs solve --par, and checks the memory that it took."""
+    done = run(level, "solve", "--par", *arguments, **options)
+    assert done.peak_bytes < max_bytes, (level, done)
+    return done
 
 
 def check_par(level, pushes, moves):
-    counts, letters = run(level, "solve", "--par")
+    counts, letters = par(level).lines
     assert counts == f"Par is {pushes} pushes and {moves} moves:", (level, counts)
     assert (sum(map(str.isupper, letters)), len(letters)) == (pushes, moves), letters
-    assert run(level, "review", letters)[-1].startswith("Solved already"), letters
-
-
-def widest(rows):
-    return "\n".join(["#" * 64] + [f"#{row:62}#" for row in rows] + ["#" * 64])
+    check_replays(level, letters)
 
 
 def check_workbook():
     """These come from a separate program, which knows only upright barrels."""
     for number, pushes, moves in [(5, 26, 86), (6, 43, 115), (13, 18, 60), (28, 34, 107)]:
-        check_par(WORKBOOK[number], pushes, moves)
+        check_par(LEVELS[number], pushes, moves)
 
 
 def check_both_gauges():
     """A sealed room takes a level past the deep search's size, and so to the plain bound."""
-    room = "\n".join(["", "#" * 40, f"#{'':38}#", "#" * 40])
+    room = "\n" + walled([""], 38)
     for number in [1, 7, 11, 12, 15, 16, 17, 18, 21, 23, 27, 31, 36, 45, 48, 60]:
-        level = WORKBOOK[number].rstrip("\n")
-        assert run(level, "solve", "--par")[0] == run(level + room, "solve", "--par")[0], number
+        level = LEVELS[number].rstrip("\n")
+        assert par(level).lines[0] == par(level + room).lines[0], number
 
 
 def check_one_core():
-    one_core = {**os.environ, "STET_CORES": "1"}
-    for level in [WORKBOOK[26], WORKBOOK[39]]:
-        assert run(level, "solve", "--par") == run(level, "solve", "--par", env=one_core)
+    for level in [LEVELS[26], LEVELS[39]]:
+        assert par(level).output == par(level, cores=1).output
 
 
 def check_largest():
@@ -49,24 +48,27 @@ def check_largest():
     rows = ["@", "", " " * 60 + "$o"] + [""] * 58 + ["*" * 60 + ".."]
 
     # It's 62 steps to behind the lying barrel, and 2 from there to behind the other.
-    check_par(widest(rows), 1 + 59, 62 + 1 + 2 + 59)
+    check_par(walled(rows), 1 + 59, 62 + 1 + 2 + 59)
 
 
-def check_memory():
+def check_limit_of_states():
     """Sixty barrels can be pushed in any order, so each state has many ways into it."""
-    level = widest(["@", " " + "$" * 60, " " + "." * 60])
-    limit = ["--max-states", "2000000"]
-    undecided = run(level, "solve", *limit) + ["Par undecided. Try a higher --max-states."]
-    assert run(level, "solve", "--par", *limit, code=3) == undecided
-
-    # This is the most that any run has taken, and level 6 has two million states too.
-    unit = 1 if sys.platform == "darwin" else 1024
-    peak = resource.getrusage(resource.RUSAGE_CHILDREN).ru_maxrss * unit
-    assert peak < 450_000_000, peak
+    level = walled(["@", " " + "$" * 60, " " + "." * 60])
+    limit = ["--max-states", 2_000_000]
+    assert par(level, *limit, codes=[3]).lines == run(level, "solve", *limit).lines + [UNDECIDED]
 
 
-check_workbook()
-check_both_gauges()
-check_one_core()
-check_largest()
-check_memory()
+def check_limit_of_memory():
+    """These twelve can be pushed in any order and by two ways each, until the memory is full."""
+    level = walled(["@"] + [" $  $  $  $", "  .  .  .  .", ""] * 3, 13)
+    counts, _, last = par(level, codes=[3], max_bytes=PROMISED_BYTES).lines
+    assert counts.startswith("Solved in 24 pushes") and last == UNDECIDED, (counts, last)
+
+
+if __name__ == "__main__":
+    check_workbook()
+    check_both_gauges()
+    check_one_core()
+    check_largest()
+    check_limit_of_states()
+    check_limit_of_memory()
