@@ -22,7 +22,7 @@ HARD = """\
 
 def check_memory():
     """Five million states have to fit in 250 MB, in either search."""
-    # With six more barrels, the level is too much for the deep search, and stays with the plain one.
+    # With six more barrels, it's too much for the deep search, and stays with the plain one.
     crowded = HARD.replace("# #  #            #", "# #  #      ******#")
     assert crowded.count("$") + crowded.count("*") == 17
     for level in [HARD, crowded]:
