@@ -187,8 +187,8 @@ which can be paused. The commands are built on those jobs:
 
 ## What's proved, checked and tested
 
-A rule that's proved holds for every input. The program stops if it ever breaks one that's
-checked, and one that's only tested has held on the levels that were tried.
+A proved rule holds for every input. A checked rule is tested while the program runs, and a run
+stops if it would break one. A rule that's only tested has held on the levels that were tried.
 
 Every solution is replayed before it's printed. But no verdict is proved as a whole: that a solution
 has the fewest pushes, that a par has the fewest moves, and that a hopeless level or a fatal push
